@@ -1,0 +1,49 @@
+// Song cards, and the names that clients use. Each limit is part of a type, so it's checked where a
+// value is read from a request or from the disk.
+import bytes { Bytes }
+import unicode
+
+// The name of a station, a category or a card.
+pub type Name = Text where is_name(it)
+
+// An artist or a title.
+pub type Label = Text where is_label(it)
+
+// What all the spellings of one artist have in common.
+pub type ArtistKey = distinct Text
+
+fn is_name(text: Str) -> Bool {
+  1 <= text.size <= 64
+    and text.bytes.all(c => c is 'a'..='z' | 'A'..='Z' | '0'..='9' | '-' | '_' | '.')
+}
+
+fn is_label(text: Str) -> Bool {
+  1 <= text.size <= 200 and not text.char_list().any(c => c.is_unsafe_to_print())
+}
+
+pub type Card {
+  pub readonly id: Name,
+  pub readonly artist: Label,
+  pub readonly title: Label,
+  pub readonly artist_key: ArtistKey,
+}
+
+pub Card is Bytes
+
+pub fn Card.new(id: Name, artist: Label, title: Label) -> Card {
+  Card { id, artist, title, artist_key: key_of(artist) }
+}
+
+// A difference in case, in spacing or in how an accent was typed mustn't let an artist repeat.
+fn key_of(artist: Str) -> ArtistKey {
+  var spaced = ""
+  for c in artist.chars {
+    spaced.push_char(if c.is_space() { ' ' } else { c })
+  }
+
+  ArtistKey(unicode.name_key(spaced.words().list().join(" ")))
+}
+
+expect key_of("The  BEATLES ") == key_of("the\u{a0}beatles")
+expect key_of("BEYONCÉ") == key_of("Beyonce\u{301}")
+expect key_of("The Who") != key_of("The Guess Who")

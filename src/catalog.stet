@@ -1,0 +1,35 @@
+// The categories, and the cards in each. Other modules can't write these fields.
+import bytes { Bytes }
+import ./cards { Card, Name }
+import ./refusal { Refusal }
+
+const max_categories = 1_000
+const max_cards = 100_000
+pub const max_cards_in_category = 10_000
+
+pub type Catalog {
+  // Each category's cards, with the next one to be offered first.
+  pub readonly rotations: Map<Name, List<Card>> = Map(),
+  // The category of each card, by the card's id.
+  pub readonly homes: Map<Name, Name> = Map(),
+}
+
+pub Catalog is Bytes
+
+pub fn Catalog.new() -> Catalog { Catalog {} }
+
+// Does nothing if the category exists.
+pub fn Catalog.add_category(edit self, category: Name) {
+  if @rotations.has(category) { return }
+  if @rotations.size >= max_categories { fail Refusal.full }
+  @rotations[category] = []
+}
+
+// Puts a new card at the back of a category.
+pub fn Catalog.add_card(edit self, category: Name, card: Card) {
+  edit rotation = @rotations.get(category) else fail Refusal.no_such_category
+  if @homes.has(card.id) { fail Refusal.card_exists }
+  if @homes.size >= max_cards or rotation.size >= max_cards_in_category { fail Refusal.full }
+  rotation.push(card)
+  @homes[card.id] = category
+}

@@ -1,0 +1,44 @@
+// dispenser --listen HOST:PORT [--data DIR]
+//
+// Hands out song cards to radio stations. README.md has the protocol.
+import cli
+import net
+import system
+import tasks
+import server/listener
+import server/state_machine
+import ./state { Engine, State }
+import ./talk
+
+data Options is cli.Cli {
+  listen: net.Address,  // where stations connect
+  data: cli.File?,      // the folder that holds the cards and the plays (data by default)
+}
+
+fn listen(address: net.Address) {
+  has_listened = listener.serve(
+    address.host,
+    address.port,
+    talk.options,
+    port => Console.line("listening on {address.line_with_port(port)}"),
+    connection => talk.handle_connection(edit connection),
+    talk.send_goodbye,
+  )
+  if not has_listened { tasks.quit(1) }
+}
+
+fn main() {
+  system.private_file_modes()  // so that this machine's other users can't read what it saves
+  options = cli.read<Options>("dispenser")
+  folder: Path = options.data?.path() else "data"
+  with Engine = state_machine.new() {
+    state_machine.run(
+      Engine,
+      folder,
+      State.new,
+      execute: State.execute,
+      look_up: State.rotation,
+      serve: () => listen(options.listen),
+    )
+  }
+}

@@ -1,0 +1,40 @@
+// Reads requests, and writes cards. README.md lists the commands.
+import unicode
+import ./cards { Card, Label, Name }
+import ./refusal { Refusal }
+import ./state { Command }
+
+pub type Request = change(Command) | list(category: Name)
+
+pub fn parse(line: [u8]) -> Request {
+  (verb, rest) = first_word(line.utf8_lossy())
+  match verb {
+    "CATEGORY" => :change(:add_category(parse_name(rest)))
+    "ADD" => {
+      (category, card) = first_word(rest)
+      if line.utf8() is none { fail Refusal.bad_arguments }
+      :change(:add_card(parse_name(category), parse_card(card)))
+    }
+    "LIST" => :list(parse_name(rest))
+    else => fail Refusal.unknown_command
+  }
+}
+
+pub fn format_card(card: Card) -> Text { "{card.id} {card.artist} | {card.title}" }
+
+// The first `|` ends the artist, so only a title can have one.
+fn parse_card(text: Str) -> Card {
+  (id, song) = first_word(text)
+  (artist, title) = song.cut('|')
+  Card(parse_name(id), parse_label(artist), parse_label(title else fail Refusal.bad_arguments))
+}
+
+// Returns the first word and what follows it, with no spaces around either.
+fn first_word(text: Str) -> (Str, Str) {
+  (word, rest) = text.trim().cut(' ')
+  (word, (rest else "").trim())
+}
+
+fn parse_name(text: Str) -> Name { Name.of(text) else fail Refusal.bad_arguments }
+
+fn parse_label(text: Str) -> Label { Label.of(unicode.trim(text)) else fail Refusal.bad_arguments }

@@ -1,0 +1,39 @@
+fn added_card(line: Str) -> Text {
+  :change(:add_card(_, card)) = parse(line) else panic("it isn't an ADD")
+  format_card(card)
+}
+
+test added_card {
+  "ADD hits a1 ABBA | Waterloo"                    => "a1 ABBA | Waterloo"
+  "  ADD  hits  a1  Earth, Wind & Fire|September " => "a1 Earth, Wind & Fire | September"
+  "ADD hits a1 Sigur Rós | Either | Or"            => "a1 Sigur Rós | Either | Or"
+}
+
+test "malformed arguments are refused" {
+  line = each(
+    "CATEGORY",
+    "CATEGORY current hits",
+    "LIST a/b",
+    "ADD hits a1 ABBA Waterloo",
+    "ADD hits a1 | Waterloo",
+    "ADD hits a1 \u{a0} | Waterloo",
+    "ADD hits a1 ABBA |",
+    "ADD hits a1 ABBA | Water\rloo",
+  )
+  expect parse(line) fails :bad_arguments
+}
+
+test "a name has up to 64 bytes, and a label up to 200, in UTF-8" {
+  expect parse("ADD hits {"n".repeat(64)} {"a".repeat(200)} | {"t".repeat(200)}") succeeds
+  expect parse("ADD hits {"n".repeat(65)} a | t") fails :bad_arguments
+  expect parse("ADD hits n {"a".repeat(201)} | t") fails :bad_arguments
+  expect parse(concat(["ADD hits b1 Bj", [0xf6], "rk | Hunter"])) fails :bad_arguments
+}
+
+test "any line is parsed or refused" (verb_number: u8, rest: List<u8>) {
+  verbs = ["CATEGORY", "ADD hits", "LIST"]
+  _ = parse(concat([verbs[verb_number % verbs.size], " ", rest])) catch reason {
+    expect reason == :bad_arguments
+    return
+  }
+}

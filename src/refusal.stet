@@ -1,0 +1,7 @@
+// Why a request was refused. It has changed nothing, and the client gets "ERR" and the case's name.
+pub type Refusal =
+  | unknown_command
+  | bad_arguments
+  | no_such_category
+  | card_exists
+  | full  // One of the server's quotas has been reached.

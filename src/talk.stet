@@ -1,0 +1,73 @@
+// Handles one connection: it reads each line, carries it out, and sends the reply. A change is
+// confirmed only once it's on disk.
+import error
+import net
+import server/listener
+import server/state_machine
+import ./cards { Name }
+import ./catalog
+import ./protocol { Request, format_card }
+import ./refusal { Refusal }
+import ./state { Engine }
+
+const max_line_size = 1_024
+
+// Enough for a copy of the largest category, and for the reply that's made from it.
+const listing_memory = catalog.max_cards_in_category * 2_048
+
+pub const options: listener.Options = listener.Options {
+  idle_timeout: 24h,  // A station stays connected between songs, and through a talk show.
+  request_read_timeout: 30s,
+  shutdown_timeout: 4s,
+  files_per_connection: 0,
+}
+
+pub fn handle_connection(edit connection: listener.Connection) fails listener.EndReason {
+  loop {
+    connection.mark_idle()  // A shutdown doesn't wait for a connection that is between requests.
+    line = connection.read_line(max_line_size)
+    reply = respond(edit connection, protocol.parse(line)) catch e {
+      match e {
+        // The client may be speaking another protocol, so its later lines mustn't run as commands.
+        Refusal(:unknown_command) => return connection.send("ERR unknown_command\n")
+        Refusal(reason) => "ERR {reason.name}"
+        error.Error(failure) => {
+          Log.line("a request failed: {failure}")
+          if failure.had_no_effect() { "ERR unavailable" } else { "ERR unconfirmed" }
+        }
+        listener.EndReason(reason) => fail reason
+      }
+    }
+
+    connection.send("{reply}\n")
+  }
+}
+
+fn respond(edit connection: listener.Connection, request: Request) -> Text {
+  match request {
+    :change(command) => {
+      _ = state_machine.execute(Engine, command)
+      "OK"
+    }
+    :list(category) => {
+      connection.reserve_memory(listing_memory)
+      listing(category)
+    }
+  }
+}
+
+fn listing(category: Name) -> Text {
+  rotation = state_machine.look_up(Engine, category) else fail Refusal.no_such_category
+  var reply = "OK {rotation.size}"
+  for card in rotation { reply.add("\n{format_card(card)}") }
+  reply
+}
+
+// The listener calls this whenever a connection ends, unless handle_connection returned normally.
+pub fn send_goodbye(socket: net.Conn, reason: listener.EndReason) {
+  match reason {
+    :full => _ = Net.write(socket, "ERR busy\n")
+    :too_long => _ = Net.write(socket, "ERR line_too_long\n")
+    :draining | :idle | :stopped(_) | :closed | :aborted => {}
+  }
+}
