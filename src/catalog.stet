@@ -33,3 +33,13 @@ pub fn Catalog.add_card(edit self, category: Name, card: Card) {
   rotation.push(card)
   @homes[card.id] = category
 }
+
+// Moves the card at a position to the back of its category, and returns it.
+pub fn Catalog.send_to_back(edit self, category: Name, position: Size) -> Card {
+  require @rotations.get(category) is some(cards) and position < cards.size
+
+  edit rotation = @rotations.get(category) else panic("the category exists")
+  card = rotation.remove(position)
+  rotation.push(card)
+  card
+}

@@ -1,5 +1,5 @@
 // These tests run the real main on a simulated network, disk and clock.
-import server/scenarios { power_loss, start, write_bytes }
+import server/scenarios { move_clock, power_loss, start, write_bytes }
 
 with scenarios
 
@@ -51,5 +51,67 @@ test "a line that isn't a command closes the connection, and the lines after it 
     expect reply.bytes() == "ERR bad_arguments\nERR unknown_command\n" and reply.is_closed()
     expect send("rambler", "x".repeat(1_025)) == "ERR line_too_long"
     expect send("reader", "LIST hits") == "ERR no_such_category"
+  })
+}
+
+// Opens a connection that's named after its station.
+fn sign_on(station: Str, separation: Int) {
+  expect send(station, "STATION {station} {separation}") == "OK"
+}
+
+test "a take gives the first card that can air, and sends it to the back" {
+  with_server(() => {
+    set_up(["CATEGORY hits", "ADD hits a1 ABBA | Waterloo", "ADD hits a2 Abba | SOS"])
+    set_up(["ADD hits b1 Blondie | Call Me", "ADD hits c1 Cher | Believe"])
+    sign_on("wxyz", 60)
+    sign_on("kabc", 60)
+    expect send("wxyz", "TAKE hits") == "CARD a1 ABBA | Waterloo"
+    expect send("wxyz", "TAKE hits") == "CARD b1 Blondie | Call Me"
+    expect rotation("hits") == "a2 c1 a1 b1"
+
+    // Another station's plays don't count.
+    expect send("kabc", "TAKE hits") == "CARD a2 Abba | SOS"
+  })
+}
+
+test "separation holds across categories, connections and a power failure" {
+  with_server(() => {
+    set_up([
+      "CATEGORY hits",
+      "ADD hits a1 ABBA | Waterloo",
+      "CATEGORY gold",
+      "ADD gold a2 ABBA | SOS",
+    ])
+    sign_on("wxyz", 60)
+    expect send("wxyz", "TAKE hits") == "CARD a1 ABBA | Waterloo"
+
+    power_loss()
+    start([])
+    move_clock(59m)
+    expect send("again", "STATION wxyz 60") == "OK"
+    expect send("again", "TAKE gold") == "ERR nothing_can_air"
+    move_clock(1m)
+    expect send("again", "TAKE gold") == "CARD a2 ABBA | SOS"
+  })
+}
+
+test "a longer separation applies to earlier plays" {
+  with_server(() => {
+    set_up(["CATEGORY hits", "ADD hits a1 ABBA | Waterloo", "ADD hits b1 Blondie | Call Me"])
+    sign_on("wxyz", 10)
+    expect send("wxyz", "TAKE hits") == "CARD a1 ABBA | Waterloo"
+    move_clock(48h)
+    expect send("wxyz", "TAKE hits") == "CARD b1 Blondie | Call Me"
+    sign_on("wxyz", 72 * 60)
+    expect send("wxyz", "TAKE hits") == "ERR nothing_can_air"
+  })
+}
+
+test "a take needs a station and a category" {
+  with_server(() => {
+    set_up(["CATEGORY hits", "ADD hits a1 ABBA | Waterloo"])
+    expect send("wxyz", "TAKE hits") == "ERR no_station"
+    sign_on("wxyz", 60)
+    expect send("wxyz", "TAKE jazz") == "ERR no_such_category"
   })
 }

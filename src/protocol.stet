@@ -3,12 +3,22 @@ import unicode
 import ./cards { Card, Label, Name }
 import ./refusal { Refusal }
 import ./state { Command }
+import ./station { Separation }
 
-pub type Request = change(Command) | list(category: Name)
+pub type Request =
+  | station(name: Name, separation: Separation)
+  | take_card(category: Name)
+  | change(Command)
+  | list(category: Name)
 
 pub fn parse(line: [u8]) -> Request {
   (verb, rest) = first_word(line.utf8_lossy())
   match verb {
+    "STATION" => {
+      (name, separation) = first_word(rest)
+      :station(parse_name(name), parse_count(separation))
+    }
+    "TAKE" => :take_card(parse_name(rest))
     "CATEGORY" => :change(:add_category(parse_name(rest)))
     "ADD" => {
       (category, card) = first_word(rest)
@@ -34,6 +44,8 @@ fn first_word(text: Str) -> (Str, Str) {
   (word, rest) = text.trim().cut(' ')
   (word, (rest else "").trim())
 }
+
+fn parse_count(text: Str) -> Int { text.parse_digits(10) else fail Refusal.bad_arguments }
 
 fn parse_name(text: Str) -> Name { Name.of(text) else fail Refusal.bad_arguments }
 

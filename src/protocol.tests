@@ -11,6 +11,11 @@ test added_card {
 
 test "malformed arguments are refused" {
   line = each(
+    "STATION wxyz",
+    "STATION wxyz -1",
+    "STATION wxyz 60 minutes",
+    "STATION wxyz 9223372036854775808",
+    "TAKE",
     "CATEGORY",
     "CATEGORY current hits",
     "LIST a/b",
@@ -31,7 +36,7 @@ test "a name has up to 64 bytes, and a label up to 200, in UTF-8" {
 }
 
 test "any line is parsed or refused" (verb_number: u8, rest: List<u8>) {
-  verbs = ["CATEGORY", "ADD hits", "LIST"]
+  verbs = ["STATION wxyz", "TAKE hits", "CATEGORY", "ADD hits", "LIST"]
   _ = parse(concat([verbs[verb_number % verbs.size], " ", rest])) catch reason {
     expect reason == :bad_arguments
     return

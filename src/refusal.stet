@@ -2,6 +2,8 @@
 pub type Refusal =
   | unknown_command
   | bad_arguments
+  | no_station  // The connection hasn't said which station it is.
   | no_such_category
   | card_exists
+  | nothing_can_air
   | full  // One of the server's quotas has been reached.

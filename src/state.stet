@@ -1,32 +1,66 @@
 // All that's saved, and the commands that change it. A restart runs the logged commands again, so
-// nothing here may use a port.
+// nothing here may use a port, and a take carries its own time.
 import bytes { Bytes }
 import server/state_machine
 import ./cards { Card, Name }
 import ./catalog { Catalog }
 import ./refusal { Refusal }
+import ./station { Minute, Separation, Station }
 
-pub type State { pub readonly catalog: Catalog = Catalog.new() }
+const max_stations = 1_000
 
-pub type Command = add_category(Name) | add_card(category: Name, card: Card)
-pub type Answer = done
+pub type State {
+  pub readonly catalog: Catalog = Catalog.new(),
+  pub readonly stations: Map<Name, Station> = Map(),
+}
+
+pub type Command =
+  | set_station(name: Name, separation: Separation)
+  | take_card(station: Name, category: Name, now: Minute)
+  | add_category(Name)
+  | add_card(category: Name, card: Card)
 
 pub State is Bytes
 pub Command is Bytes
 
-// The only query names a category, and returns its cards if it exists.
-pub shared port Engine = state_machine.Machine<State, Command, Name, Answer, Refusal, List<Card>?>
+// A take answers with its card, and any other command with none. The only query names a category,
+// and returns its cards if it exists.
+pub shared port Engine = state_machine.Machine<State, Command, Name, Card?, Refusal, List<Card>?>
 
 pub fn State.new() -> State { State {} }
 
 // The engine rolls nothing back, so each command makes all its checks before its first edit.
-pub fn State.execute(edit self, command: Command) -> Answer fails Refusal {
+pub fn State.execute(edit self, command: Command) -> Card? fails Refusal {
   match command {
+    :set_station(name, separation) => @set_station(name, separation)
+    :take_card(station, category, now) => return @take_card(station, category, now)
     :add_category(category) => @catalog.add_category(category)
     :add_card(category, card) => @catalog.add_card(category, card)
   }
 
-  :done
+  none
 }
 
 pub fn State.rotation(self, category: Name) -> List<Card>? { @catalog.rotations.get(category) }
+
+fn State.set_station(edit self, name: Name, separation: Separation) {
+  if edit @stations.get(name) is some(station) { return station.set_separation(separation) }
+  if @stations.size >= max_stations { fail Refusal.full }
+  @stations[name] = Station(separation)
+}
+
+// Returns the position of the first card in the category that can air on the station.
+fn State.next_position(self, name: Name, category: Name, now: Minute) -> Size {
+  station = @stations.get(name) else fail Refusal.no_station
+  rotation = @catalog.rotations.get(category) else fail Refusal.no_such_category
+  rotation.find_where(card => station.can_air(card.artist_key, now))
+    else fail Refusal.nothing_can_air
+}
+
+fn State.take_card(edit self, name: Name, category: Name, now: Minute) -> Card {
+  position = @next_position(name, category, now)
+  card = @catalog.send_to_back(category, position)
+  edit station = @stations.get(name) else panic("a position was found for this station")
+  station.record_play(card.artist_key, now)
+  card
+}

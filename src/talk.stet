@@ -8,7 +8,8 @@ import ./cards { Name }
 import ./catalog
 import ./protocol { Request, format_card }
 import ./refusal { Refusal }
-import ./state { Engine }
+import ./state { Command, Engine }
+import ./station { minute_of }
 
 const max_line_size = 1_024
 
@@ -23,10 +24,11 @@ pub const options: listener.Options = listener.Options {
 }
 
 pub fn handle_connection(edit connection: listener.Connection) fails listener.EndReason {
+  var station: Name? = none
   loop {
     connection.mark_idle()  // A shutdown doesn't wait for a connection that is between requests.
     line = connection.read_line(max_line_size)
-    reply = respond(edit connection, protocol.parse(line)) catch e {
+    reply = respond(edit connection, edit station, protocol.parse(line)) catch e {
       match e {
         // The client may be speaking another protocol, so its later lines mustn't run as commands.
         Refusal(:unknown_command) => return connection.send("ERR unknown_command\n")
@@ -43,8 +45,20 @@ pub fn handle_connection(edit connection: listener.Connection) fails listener.En
   }
 }
 
-fn respond(edit connection: listener.Connection, request: Request) -> Text {
+// `station` is the one that this connection speaks for.
+fn respond(edit connection: listener.Connection, edit station: Name?, request: Request) -> Text {
   match request {
+    :station(name, separation) => {
+      _ = state_machine.execute(Engine, :set_station(name, separation))
+      station = name
+      "OK"
+    }
+    :take_card(category) => {
+      name = station else fail Refusal.no_station
+      command = Command.take_card(name, category, minute_of(Clock.now()))
+      card = state_machine.execute(Engine, command) else panic("a take answers with its card")
+      "CARD {format_card(card)}"
+    }
     :change(command) => {
       _ = state_machine.execute(Engine, command)
       "OK"

@@ -51,10 +51,12 @@ def confirmed_changes_survive_a_kill():
         client.expect("CATEGORY hits", "OK")
         client.expect("ADD hits a1 ABBA | Waterloo", "OK")
         client.expect("ADD hits b1 Blondie | Call Me", "OK")
+        client.expect("STATION wxyz 60", "OK")
+        client.expect("TAKE hits", "CARD a1 ABBA | Waterloo")
 
     with Server() as server:
         client = Client()
-        assert client.rotation("hits") == ["a1", "b1"]
+        assert client.rotation("hits") == ["b1", "a1"]
         server.stop()
 
 

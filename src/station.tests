@@ -1,0 +1,17 @@
+fn can_air_again(separation: Separation, played: Minute, now: Minute) -> Bool {
+  var station = Station(separation)
+  station.record_play(ArtistKey("abba"), played)
+  station.can_air(ArtistKey("abba"), now)
+}
+
+test can_air_again {
+  60, 100, 159                                   => false
+  60, 100, 160                                   => true
+  0, 100, 100                                    => true
+  0, 100, 99                                     => false  // The clock was set back.
+  9_223_372_036_854_775_807, -(1 << 40), 1 << 40 => false
+}
+
+expect minute_of(Moment.from_ms(59_999)) == 0
+expect minute_of(Moment.from_ms(60_000)) == 1
+expect minute_of(Moment.from_ms(-1)) == -1
