@@ -7,6 +7,7 @@ import system
 import tasks
 import server/listener
 import server/state_machine
+import ./lines { Lines, Turns }
 import ./state { Engine, State }
 import ./talk
 
@@ -31,7 +32,7 @@ fn main() {
   system.private_file_modes()  // so that this machine's other users can't read what it saves
   options = cli.read<Options>("dispenser")
   folder: Path = options.data?.path() else "data"
-  with Engine = state_machine.new() {
+  with Engine = state_machine.new(), Lines = Turns() {
     state_machine.run(
       Engine,
       folder,
@@ -39,6 +40,7 @@ fn main() {
       execute: State.execute,
       look_up: State.rotation,
       serve: () => listen(options.listen),
+      precheck: State.precheck,
     )
   }
 }

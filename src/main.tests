@@ -1,5 +1,8 @@
 // These tests run the real main on a simulated network, disk and clock.
-import server/scenarios { move_clock, power_loss, start, write_bytes }
+import tasks
+import server/scenarios {
+  checkpoint, close, move_clock, power_loss, send_sigterm, start, wait, write_bytes,
+}
 
 with scenarios
 
@@ -89,7 +92,7 @@ test "separation holds across categories, connections and a power failure" {
     start([])
     move_clock(59m)
     expect send("again", "STATION wxyz 60") == "OK"
-    expect send("again", "TAKE gold") == "ERR nothing_can_air"
+    expect send("again", "TAKE gold 0") == "TIMEOUT"
     move_clock(1m)
     expect send("again", "TAKE gold") == "CARD a2 ABBA | SOS"
   })
@@ -103,7 +106,7 @@ test "a longer separation applies to earlier plays" {
     move_clock(48h)
     expect send("wxyz", "TAKE hits") == "CARD b1 Blondie | Call Me"
     sign_on("wxyz", 72 * 60)
-    expect send("wxyz", "TAKE hits") == "ERR nothing_can_air"
+    expect send("wxyz", "TAKE hits 0") == "TIMEOUT"
   })
 }
 
@@ -113,5 +116,123 @@ test "a take needs a station and a category" {
     expect send("wxyz", "TAKE hits") == "ERR no_station"
     sign_on("wxyz", 60)
     expect send("wxyz", "TAKE jazz") == "ERR no_such_category"
+  })
+}
+
+// Returns what has arrived on the connection, or arrives within two seconds.
+fn receive(connection: Str) -> Text {
+  write_bytes(connection, "", 2s).bytes().utf8_lossy().trim_end()
+}
+
+// Leaves wxyz unable to air the only card in hits for two minutes. kabc can air it at any time.
+fn block_wxyz() {
+  set_up(["CATEGORY hits", "ADD hits a1 ABBA | Waterloo"])
+  sign_on("wxyz", 2)
+  sign_on("kabc", 0)
+  expect send("wxyz", "TAKE hits") == "CARD a1 ABBA | Waterloo"
+}
+
+test "a station waits until the minute when its separation is over" {
+  with_server(() => {
+    block_wxyz()
+    clears_at = (checkpoint().at / 60_000 + 2) * 60_000
+    reply = write_bytes("wxyz", "TAKE hits\n", 5m)
+    expect reply.bytes() == "CARD a1 ABBA | Waterloo\n"
+
+    // write_bytes returns 100 ms after the reply.
+    expect clears_at + 100 <= checkpoint().at <= clears_at + 200
+  })
+}
+
+test "a station that can't be served holds up its own category, and no other" {
+  with_server(() => {
+    block_wxyz()
+    set_up(["CATEGORY gold", "ADD gold c1 Cher | Believe"])
+    expect send("wxyz", "TAKE hits") == ""
+    expect send("kabc", "TAKE hits 0") == "TIMEOUT"
+    expect send("kabc", "TAKE hits 1") == "TIMEOUT"
+    expect send("kabc", "TAKE gold") == "CARD c1 Cher | Believe"
+    expect send("kabc", "TAKE hits") == ""
+
+    set_up(["ADD hits b1 Blondie | Call Me"])
+    expect receive("wxyz") == "CARD b1 Blondie | Call Me"
+    expect receive("kabc") == "CARD a1 ABBA | Waterloo"
+  })
+}
+
+test "a station that times out takes nothing, and the next one is served" {
+  with_server(() => {
+    block_wxyz()
+    expect send("wxyz", "TAKE hits 7") == ""
+    expect send("kabc", "TAKE hits") == ""
+    expect receive("wxyz") == ""
+    expect receive("wxyz") == "TIMEOUT"
+    expect receive("kabc") == "CARD a1 ABBA | Waterloo"
+
+    move_clock(2m)
+    expect send("wxyz", "TAKE hits 0") == "CARD a1 ABBA | Waterloo"
+  })
+}
+
+test "stations that disconnect take nothing, whether or not they have the turn" {
+  with_server(() => {
+    block_wxyz()
+    sign_on("quitter", 60)
+    for station in ["wxyz", "quitter", "kabc"] { expect send(station, "TAKE hits") == "" }
+    close("quitter")
+    close("wxyz")
+    expect receive("kabc") == "CARD a1 ABBA | Waterloo"
+
+    sign_on("quitter", 60)
+    expect send("quitter", "TAKE hits 0") == "CARD a1 ABBA | Waterloo"
+  })
+}
+
+test "a station waits on an empty category, and its other requests are answered in order" {
+  with_server(() => {
+    set_up(["CATEGORY hits"])
+    expect send("wxyz", "STATION wxyz 60\nTAKE hits 9223372036854775807\nLIST hits") == "OK"
+    set_up(["ADD hits a1 ABBA | Waterloo"])
+    wait(1s)
+    expect receive("wxyz") == "CARD a1 ABBA | Waterloo\nOK 1\na1 ABBA | Waterloo"
+  })
+}
+
+test "a shorter separation serves a station that's already waiting" {
+  with_server(() => {
+    block_wxyz()
+    expect send("wxyz", "TAKE hits") == ""
+    set_up(["STATION wxyz 0"])
+    expect receive("wxyz") == "CARD a1 ABBA | Waterloo"
+  })
+}
+
+test "setting the clock back lets no artist repeat, and doesn't stretch a timeout" {
+  with_server(() => {
+    block_wxyz()
+    expect send("wxyz", "TAKE hits 3") == ""
+    move_clock(-1h)
+    expect receive("wxyz") == "TIMEOUT"
+  })
+}
+
+test "a shutdown refuses the stations that are waiting" {
+  with_server(() => {
+    block_wxyz()
+    for station in ["wxyz", "kabc"] { expect send(station, "TAKE hits") == "" }
+    since = checkpoint()
+    send_sigterm()
+    expect since.exit_codes() == [0]
+    for station in ["wxyz", "kabc"] { expect receive(station) == "ERR unavailable" }
+  })
+}
+
+test "a station that takes from two categories at once gets an artist only once" {
+  with_server(() => {
+    set_up(["CATEGORY c0", "ADD c0 a0 ABBA | SOS", "CATEGORY c1", "ADD c1 a1 ABBA | SOS"])
+    for i in 0..2 { expect send("studio-{i}", "STATION wxyz 60") == "OK" }
+    replies = simulate(only: [], () => tasks.map_index(2, i => send("studio-{i}", "TAKE c{i} 1")))
+    expect replies == ["CARD a0 ABBA | SOS", "TIMEOUT"]
+      or replies == ["TIMEOUT", "CARD a1 ABBA | SOS"]
   })
 }

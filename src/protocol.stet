@@ -7,7 +7,7 @@ import ./station { Separation }
 
 pub type Request =
   | station(name: Name, separation: Separation)
-  | take_card(category: Name)
+  | take_card(category: Name, timeout: Duration)
   | change(Command)
   | list(category: Name)
 
@@ -18,7 +18,16 @@ pub fn parse(line: [u8]) -> Request {
       (name, separation) = first_word(rest)
       :station(parse_name(name), parse_count(separation))
     }
-    "TAKE" => :take_card(parse_name(rest))
+    "TAKE" => {
+      (category, seconds) = first_word(rest)
+      timeout = if seconds.is_empty() {
+        forever
+      } else {
+        Duration.from_seconds(parse_count(seconds))
+      }
+
+      :take_card(parse_name(category), timeout)
+    }
     "CATEGORY" => :change(:add_category(parse_name(rest)))
     "ADD" => {
       (category, card) = first_word(rest)

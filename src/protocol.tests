@@ -16,6 +16,8 @@ test "malformed arguments are refused" {
     "STATION wxyz 60 minutes",
     "STATION wxyz 9223372036854775808",
     "TAKE",
+    "TAKE hits soon",
+    "TAKE hits -1",
     "CATEGORY",
     "CATEGORY current hits",
     "LIST a/b",

@@ -5,5 +5,5 @@ pub type Refusal =
   | no_station  // The connection hasn't said which station it is.
   | no_such_category
   | card_exists
-  | nothing_can_air
-  | full  // One of the server's quotas has been reached.
+  | nothing_can_air  // No client gets this, since its station goes on waiting.
+  | full             // One of the server's quotas has been reached.

@@ -41,6 +41,11 @@ pub fn State.execute(edit self, command: Command) -> Card? fails Refusal {
   none
 }
 
+// Refuses a take that would find nothing, so that a waiting station's tries aren't logged.
+pub fn State.precheck(self, command: Command) fails Refusal {
+  if command is :take_card(station, category, now) { _ = @next_position(station, category, now) }
+}
+
 pub fn State.rotation(self, category: Name) -> List<Card>? { @catalog.rotations.get(category) }
 
 fn State.set_station(edit self, name: Name, separation: Separation) {

@@ -8,8 +8,8 @@ import ./cards { Name }
 import ./catalog
 import ./protocol { Request, format_card }
 import ./refusal { Refusal }
-import ./state { Command, Engine }
-import ./station { minute_of }
+import ./state { Engine }
+import ./taking
 
 const max_line_size = 1_024
 
@@ -21,6 +21,7 @@ pub const options: listener.Options = listener.Options {
   request_read_timeout: 30s,
   shutdown_timeout: 4s,
   files_per_connection: 0,
+  memory_per_connection: 256 << 10,  // Mostly for the input that arrives while a station waits.
 }
 
 pub fn handle_connection(edit connection: listener.Connection) fails listener.EndReason {
@@ -53,10 +54,12 @@ fn respond(edit connection: listener.Connection, edit station: Name?, request: R
       station = name
       "OK"
     }
-    :take_card(category) => {
+    :take_card(category, timeout) => {
       name = station else fail Refusal.no_station
-      command = Command.take_card(name, category, minute_of(Clock.now()))
-      card = state_machine.execute(Engine, command) else panic("a take answers with its card")
+      card = taking.wait_for_card(edit connection, name, category, timeout) else {
+        return if listener.is_draining() { "ERR unavailable" } else { "TIMEOUT" }
+      }
+
       "CARD {format_card(card)}"
     }
     :change(command) => {

@@ -1,0 +1,57 @@
+// The line of stations at each category. Stations differ in which cards they can air, so what they
+// queue for is the category's turn. One station has it at a time, and keeps it until it has a card
+// or gives up. Lines aren't saved, since a restart ends every connection.
+
+// A panic in a method of `Turns` would end the whole server.
+must only panic explicitly
+
+import tasks
+import server/listener
+import server/waiters
+import ./cards { Name }
+
+pub shared port Lines = Turns { answer_waiter, begin_turn, end_turn }
+
+pub type Turns {
+  holders: Map<List<u8>, tasks.UnitId> = Map(),  // The session that has each category's turn.
+  waiting: waiters.Waiters = waiters.Waiters.new(),
+}
+
+pub fn Turns.new() -> Turns { Turns {} }
+
+// The right to take from a category. However its session ends, the next station then gets a turn.
+pub unique type Turn { pub readonly category: Name, holder: tasks.UnitId }
+  cleanup Lines.end_turn(category, holder)
+
+// Joins the back of a category's line. Returns none if the time runs out or the server is stopping.
+pub fn wait_for_turn(
+  edit connection: listener.Connection,
+  category: Name,
+  timeout: Duration,
+) -> Turn? {
+  waiters.wait_in_queue(
+    edit connection,
+    [category],
+    timeout,
+    waiters.WaitOptions {},
+    query => Lines.answer_waiter(query),
+    _ => Lines.begin_turn(category, tasks.current_unit()),
+  )
+}
+
+fn Turns.answer_waiter(edit self, query: waiters.Query) -> waiters.Reply {
+  @waiting.answer(query, category => if @holders.has(category) { 0 } else { 1 })
+}
+
+fn Turns.begin_turn(edit self, category: Name, holder: tasks.UnitId) -> Turn? {
+  if @holders.has(category.bytes) { return none }
+  @holders[category.bytes] = holder
+  Turn { category, holder }
+}
+
+// A cleanup can run twice, and mustn't end the turn of the station that came next.
+fn Turns.end_turn(edit self, category: Name, holder: tasks.UnitId) {
+  if @holders.get(category.bytes) != holder { return }
+  @holders.swap_remove(category.bytes)
+  @waiting.wake(category, 1)
+}
