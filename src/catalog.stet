@@ -34,6 +34,23 @@ pub fn Catalog.add_card(edit self, category: Name, card: Card) {
   @homes[card.id] = category
 }
 
+// Takes a card out of its category and puts it at the back of one, which may be the same.
+pub fn Catalog.move_card(edit self, id: Name, category: Name) {
+  home = @homes.get(id) else fail Refusal.no_such_card
+  size = @rotations.get(category)?.size else fail Refusal.no_such_category
+  if home != category and size >= max_cards_in_category { fail Refusal.full }
+
+  card = @remove_card(id)
+  @add_card(category, card) catch _ { panic("the category has room for the card") }
+}
+
+pub fn Catalog.remove_card(edit self, id: Name) -> Card {
+  home = @homes.swap_remove(id) else fail Refusal.no_such_card
+  edit rotation = @rotations.get(home) else panic("a card's category exists")
+  position = rotation.find_where(card => card.id == id) else panic("a card is in its category")
+  rotation.remove(position)
+}
+
 // Moves the card at a position to the back of its category, and returns it.
 pub fn Catalog.send_to_back(edit self, category: Name, position: Size) -> Card {
   require @rotations.get(category) is some(cards) and position < cards.size

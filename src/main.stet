@@ -8,7 +8,7 @@ import tasks
 import server/listener
 import server/state_machine
 import ./lines { Lines, Turns }
-import ./state { Engine, State }
+import ./state { Command, Engine, State }
 import ./talk
 
 data Options is cli.Cli {
@@ -37,6 +37,7 @@ fn main() {
       Engine,
       folder,
       State.new,
+      state_machine.Config<Command> { may_grow: state.may_grow },
       execute: State.execute,
       look_up: State.rotation,
       serve: () => listen(options.listen),

@@ -236,3 +236,30 @@ test "a station that takes from two categories at once gets an artist only once"
       or replies == ["TIMEOUT", "CARD a1 ABBA | SOS"]
   })
 }
+
+test "a card that's moved leaves its category, and can serve a station that's waiting" {
+  with_server(() => {
+    block_wxyz()
+    set_up(["CATEGORY new", "ADD new b1 Blondie | Call Me"])
+    expect send("director", "MOVE b1 jazz") == "ERR no_such_category"
+    expect send("director", "MOVE z9 hits") == "ERR no_such_card"
+    expect rotation("new") == "b1"
+
+    expect send("wxyz", "TAKE hits") == ""
+    set_up(["MOVE b1 hits"])
+    expect receive("wxyz") == "CARD b1 Blondie | Call Me"
+    expect rotation("new") == "" and rotation("hits") == "a1 b1"
+  })
+}
+
+test "removing a card and adding it again doesn't let its artist repeat" {
+  with_server(() => {
+    block_wxyz()
+    set_up(["REMOVE a1"])
+    expect send("director", "REMOVE a1") == "ERR no_such_card"
+    expect rotation("hits") == ""
+
+    set_up(["ADD hits a1 ABBA | Waterloo"])
+    expect send("wxyz", "TAKE hits 0") == "TIMEOUT"
+  })
+}

@@ -34,6 +34,11 @@ pub fn parse(line: [u8]) -> Request {
       if line.utf8() is none { fail Refusal.bad_arguments }
       :change(:add_card(parse_name(category), parse_card(card)))
     }
+    "MOVE" => {
+      (id, category) = first_word(rest)
+      :change(:move_card(parse_name(id), parse_name(category)))
+    }
+    "REMOVE" => :change(:remove_card(parse_name(rest)))
     "LIST" => :list(parse_name(rest))
     else => fail Refusal.unknown_command
   }

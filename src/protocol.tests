@@ -21,6 +21,8 @@ test "malformed arguments are refused" {
     "CATEGORY",
     "CATEGORY current hits",
     "LIST a/b",
+    "MOVE a1",
+    "REMOVE a1 a2",
     "ADD hits a1 ABBA Waterloo",
     "ADD hits a1 | Waterloo",
     "ADD hits a1 \u{a0} | Waterloo",
@@ -38,7 +40,7 @@ test "a name has up to 64 bytes, and a label up to 200, in UTF-8" {
 }
 
 test "any line is parsed or refused" (verb_number: u8, rest: List<u8>) {
-  verbs = ["STATION wxyz", "TAKE hits", "CATEGORY", "ADD hits", "LIST"]
+  verbs = ["STATION wxyz", "TAKE hits", "CATEGORY", "ADD hits", "MOVE a1", "REMOVE", "LIST"]
   _ = parse(concat([verbs[verb_number % verbs.size], " ", rest])) catch reason {
     expect reason == :bad_arguments
     return

@@ -4,6 +4,7 @@ pub type Refusal =
   | bad_arguments
   | no_station  // The connection hasn't said which station it is.
   | no_such_category
+  | no_such_card
   | card_exists
   | nothing_can_air  // No client gets this, since its station goes on waiting.
   | full             // One of the server's quotas has been reached.

@@ -19,6 +19,8 @@ pub type Command =
   | take_card(station: Name, category: Name, now: Minute)
   | add_category(Name)
   | add_card(category: Name, card: Card)
+  | move_card(id: Name, category: Name)
+  | remove_card(id: Name)
 
 pub State is Bytes
 pub Command is Bytes
@@ -36,10 +38,15 @@ pub fn State.execute(edit self, command: Command) -> Card? fails Refusal {
     :take_card(station, category, now) => return @take_card(station, category, now)
     :add_category(category) => @catalog.add_category(category)
     :add_card(category, card) => @catalog.add_card(category, card)
+    :move_card(id, category) => @catalog.move_card(id, category)
+    :remove_card(id) => _ = @catalog.remove_card(id)
   }
 
   none
 }
+
+// When memory is short, cards can still be removed.
+pub fn may_grow(command: Command) -> Bool { command is not :remove_card(_) }
 
 // Refuses a take that would find nothing, so that a waiting station's tries aren't logged.
 pub fn State.precheck(self, command: Command) fails Refusal {

@@ -1,0 +1,114 @@
+// Compares the State with a plain model, which is written from the spec's words.
+
+// With few of each, generated steps often meet.
+type Place = hits | gold
+type Caller = wxyz | kabc
+type Artist = abba | cher
+type Song = s1 | s2 | s3 | s4
+type Minutes = Int where 0 <= it <= 4
+
+type Step =
+  | separate(Caller, Minutes)
+  | add(Place, Song, Artist)
+  | move(Song, Place)
+  | remove(Song)
+  | draw(Caller, Place)
+  | pass(Minutes)
+  | set_clock_back
+
+data Entry { song: Song, artist: Artist, place: Place }
+data Play { caller: Caller, artist: Artist, minute: Int }
+
+// All the cards are in one list, and every play is kept.
+type Model { entries: List<Entry> = [], plays: List<Play> = [], separations: [Int; 2] = [2, 2] }
+
+// Returns the song that was drawn, "done" or "refused".
+fn Model.step(edit self, step: Step, now: Int) -> Text {
+  match step {
+    :separate(caller, minutes) => @separations[Int(caller)] = minutes
+    :add(place, song, artist) => {
+      if @entries.any(entry => entry.song == song) { return "refused" }
+      @entries.push(Entry { song, artist, place })
+    }
+    :move(song, place) => {
+      at = @entries.find_where(entry => entry.song == song) else return "refused"
+      entry = @entries.remove(at)
+      @entries.push(Entry { ..entry, place })
+    }
+    :remove(song) => {
+      at = @entries.find_where(entry => entry.song == song) else return "refused"
+      @entries.remove(at)
+    }
+    :draw(caller, place) => {
+      recent = @plays.filter(
+        play => play.caller == caller and now - play.minute < @separations[Int(caller)]
+      )
+      at = @entries.find_where(
+        entry => entry.place == place and recent.all(play => play.artist != entry.artist)
+      ) else return "refused"
+      entry = @entries.remove(at)
+      @entries.push(entry)
+      @plays.push(Play { caller, artist: entry.artist, minute: now })
+      return entry.song.name
+    }
+    :pass(_) | :set_clock_back => {}
+  }
+
+  "done"
+}
+
+fn name(text: Str) -> Name { Name.of(text) else panic("it isn't a name") }
+
+fn card(id: Str, artist: Str) -> Card { Card(name(id), artist, "Title") }
+
+// Runs a command as the engine does, and returns what Model.step would.
+fn State.run(edit self, command: Command) -> Text {
+  @precheck(command) catch _ { return "refused" }
+  answer = @execute(command) catch _ { return "refused" }
+  answer?.id else "done"
+}
+
+fn State.step(edit self, step: Step, now: Minute) -> Text {
+  match step {
+    :separate(caller, minutes) => @run(:set_station(name(caller.name), minutes))
+    :add(place, song, artist) => @run(:add_card(name(place.name), card(song.name, artist.name)))
+    :move(song, place) => @run(:move_card(name(song.name), name(place.name)))
+    :remove(song) => @run(:remove_card(name(song.name)))
+    :draw(caller, place) => @run(:take_card(name(caller.name), name(place.name), now))
+    :pass(_) | :set_clock_back => "done"
+  }
+}
+
+test "the state agrees with a plain list of cards and plays" (steps: List<Step>) {
+  var state = State(), model = Model {}, now = 0
+  for place in Place.all { expect state.run(:add_category(name(place.name))) == "done" }
+  for caller in Caller.all {
+    expect state.run(:set_station(name(caller.name), 2)) == "done"
+  }
+
+  stock: List<Step> = [:add(:hits, :s1, :abba), :add(:hits, :s2, :cher), :add(:gold, :s3, :abba)]
+  for step in stock + steps {
+    if step is :pass(minutes) { now += minutes }
+    if step is :set_clock_back { now -= 3 }
+    expect state.step(step, now) == model.step(step, now)
+
+    for place in Place.all {
+      rotation = state.rotation(name(place.name)) else panic("the category is gone")
+      expect rotation.map(each => "{each.id} {each.artist}")
+        == model.entries
+          .filter(entry => entry.place == place)
+          .map(entry => "{entry.song.name} {entry.artist.name}")
+    }
+  }
+}
+
+test "there's room for exactly 1,000 stations and 1,000 categories" {
+  var state = State()
+  for i in 0..=1_000 {
+    expected = if i < 1_000 { "done" } else { "refused" }
+    expect state.run(:set_station(name("s{i}"), 60)) == expected
+    expect state.run(:add_category(name("c{i}"))) == expected
+  }
+
+  expect state.run(:set_station("s0", 30)) == "done" and state.run(:add_category("c0")) == "done"
+}
