@@ -16,12 +16,26 @@ data Options is cli.Cli {
   data: cli.File?,      // the folder that holds the cards and the plays (data by default)
 }
 
-fn listen(address: net.Address) {
+// Loads what's saved in the folder, and serves stations until SIGTERM.
+pub fn serve(host: net.Host, port: net.Port, folder: Path) {
+  state_machine.run(
+    Engine,
+    folder,
+    State.new,
+    state_machine.Config<Command> { may_grow: state.may_grow },
+    execute: State.execute,
+    look_up: State.rotation,
+    serve: () => listen(host, port),
+    precheck: State.precheck,
+  )
+}
+
+fn listen(host: net.Host, port: net.Port) {
   has_listened = listener.serve(
-    address.host,
-    address.port,
+    host,
+    port,
     talk.options,
-    port => Console.line("listening on {address.line_with_port(port)}"),
+    number => Console.line("listening on port {number}"),
     connection => talk.handle_connection(edit connection),
     talk.send_goodbye,
   )
@@ -33,15 +47,6 @@ fn main() {
   options = cli.read<Options>("dispenser")
   folder: Path = options.data?.path() else "data"
   with Engine = state_machine.new(), Lines = Turns() {
-    state_machine.run(
-      Engine,
-      folder,
-      State.new,
-      state_machine.Config<Command> { may_grow: state.may_grow },
-      execute: State.execute,
-      look_up: State.rotation,
-      serve: () => listen(options.listen),
-      precheck: State.precheck,
-    )
+    serve(options.listen.host, options.listen.port, folder)
   }
 }
