@@ -1,7 +1,7 @@
 // These tests run the real main on a simulated network, disk and clock.
 import tasks
 import server/scenarios {
-  checkpoint, close, move_clock, power_loss, send_sigterm, start, wait, write_bytes,
+  checkpoint, close, move_clock, power_loss, send_sigterm, set_disk_fault, start, wait, write_bytes,
 }
 
 with scenarios
@@ -261,5 +261,72 @@ test "removing a card and adding it again doesn't let its artist repeat" {
 
     set_up(["ADD hits a1 ABBA | Waterloo"])
     expect send("wxyz", "TAKE hits 0") == "TIMEOUT"
+  })
+}
+
+test "stations that arrive during a slow save are served in the order they arrived" {
+  with_server(() => {
+    set_up(["CATEGORY hits"])
+    for i in 0..4 {
+      set_up(["ADD hits c{i} Artist {i} | Song"])
+      sign_on("station-{i}", 60)
+    }
+
+    set_disk_fault(:slow(2s))
+    replies = simulate(only: [], () => tasks.map_index(4, i => {
+      wait(300ms * i)
+      write_bytes("station-{i}", "TAKE hits\n", 1m).bytes().utf8_lossy()
+    }))
+
+    expect replies == List.filled_by(4, i => "CARD c{i} Artist {i} | Song\n")
+  })
+}
+
+test "a take that can't be saved changes nothing, and holds nobody up" {
+  with_server(() => {
+    set_up(["CATEGORY hits", "ADD hits a1 ABBA | Waterloo", "ADD hits b1 Blondie | Call Me"])
+    sign_on("wxyz", 60)
+    sign_on("kabc", 60)
+    set_disk_fault(:full)
+    for station in ["wxyz", "kabc"] {
+      expect write_bytes(station, "TAKE hits\n", 1m).bytes() == "ERR unavailable\n"
+    }
+
+    set_disk_fault(:ok)
+    wait(1m)
+    expect rotation("hits") == "a1 b1"
+    expect send("wxyz", "TAKE hits") == "CARD a1 ABBA | Waterloo"
+  })
+}
+
+// These run many times, with a crash, a power loss or a bad disk at each write and sync in turn.
+test "whatever fails, a take happens whole or not at all, and its reply is true" {
+  with_server(() => {
+    set_up(["CATEGORY hits", "ADD hits a1 ABBA | Waterloo", "ADD hits b1 Blondie | Call Me"])
+    set_up(["CATEGORY gold", "ADD gold a2 ABBA | SOS"])
+    sign_on("wxyz", 10_000)
+    reply = simulate(() => send("wxyz", "TAKE hits"))
+
+    wait(1m)
+    order = rotation("hits")
+    expect send("again", "STATION wxyz 10000") == "OK"
+    repeat = send("again", "TAKE gold 0")
+    if order == "b1 a1" {
+      expect reply is "CARD a1 ABBA | Waterloo" | "ERR unconfirmed" | "" and repeat == "TIMEOUT"
+    } else {
+      expect reply is "ERR unavailable" | "ERR unconfirmed" | ""
+      expect order == "a1 b1" and repeat == "CARD a2 ABBA | SOS"
+    }
+  })
+}
+
+test "whatever fails, a card that's moved is in exactly one category" {
+  with_server(() => {
+    set_up(["CATEGORY hits", "CATEGORY gold", "ADD hits a1 ABBA | Waterloo"])
+    reply = simulate(() => send("director", "MOVE a1 gold"))
+
+    wait(1m)
+    places = (rotation("hits"), rotation("gold"))
+    expect places == ("", "a1") or (places == ("a1", "") and reply != "OK")
   })
 }
