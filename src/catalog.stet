@@ -1,5 +1,4 @@
 // The categories, and the cards in each. Other modules can't write these fields.
-import bytes { Bytes }
 import ./cards { Card, Name }
 import ./refusal { Refusal }
 
@@ -13,8 +12,6 @@ pub type Catalog {
   // The category of each card, by the card's id.
   pub readonly homes: Map<Name, Name> = Map(),
 }
-
-pub Catalog is Bytes
 
 pub fn Catalog.new() -> Catalog { Catalog {} }
 

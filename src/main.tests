@@ -1,7 +1,8 @@
 // These tests run the real main on a simulated network, disk and clock.
 import tasks
 import server/scenarios {
-  checkpoint, close, move_clock, power_loss, send_sigterm, set_disk_fault, start, wait, write_bytes,
+  checkpoint, close, move_clock, power_loss, send_sigterm, set_disk_fault, start, start_build, wait,
+  write_bytes,
 }
 
 with scenarios
@@ -296,6 +297,25 @@ test "a take that can't be saved changes nothing, and holds nobody up" {
     wait(1m)
     expect rotation("hits") == "a1 b1"
     expect send("wxyz", "TAKE hits") == "CARD a1 ABBA | Waterloo"
+  })
+}
+
+test "rotations and plays survive a shutdown, and a new build" {
+  with_server(() => {
+    set_up([
+      "CATEGORY hits",
+      "ADD hits a1 ABBA | Waterloo",
+      "ADD hits a2 ABBA | SOS",
+      "CATEGORY new",
+    ])
+    sign_on("wxyz", 60)
+    expect send("wxyz", "TAKE hits") == "CARD a1 ABBA | Waterloo"
+
+    send_sigterm()
+    start_build(1, [])
+    expect rotation("hits") == "a2 a1" and rotation("new") == ""
+    expect send("again", "STATION wxyz 60") == "OK"
+    expect send("again", "TAKE hits 0") == "TIMEOUT"
   })
 }
 

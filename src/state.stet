@@ -2,7 +2,7 @@
 // nothing here may use a port, and a take carries its own time.
 import bytes { Bytes }
 import server/state_machine
-import ./cards { Card, Name }
+import ./cards { ArtistKey, Card, Name }
 import ./catalog { Catalog }
 import ./refusal { Refusal }
 import ./station { Minute, Separation, Station }
@@ -22,7 +22,6 @@ pub type Command =
   | move_card(id: Name, category: Name)
   | remove_card(id: Name)
 
-pub State is Bytes
 pub Command is Bytes
 
 // A take answers with its card, and any other command with none. The only query names a category,
@@ -75,4 +74,37 @@ fn State.take_card(edit self, name: Name, category: Name, now: Minute) -> Card {
   edit station = @stations.get(name) else panic("a position was found for this station")
   station.record_play(card.artist_key, now)
   card
+}
+
+// ## Snapshots
+
+// A snapshot is the commands that would set the state up again, and each station's plays.
+pub type SnapshotRow = command(Command) | play(station: Name, artist: ArtistKey, minute: Minute)
+
+pub SnapshotRow is Bytes
+
+pub State is state_machine.InRows {
+  Row = SnapshotRow
+
+  fn each_row(self, save: fn(take SnapshotRow)) {
+    for category, rotation in @catalog.rotations {
+      save(:command(:add_category(category)))
+      for card in rotation { save(:command(:add_card(category, card))) }
+    }
+
+    for name, station in @stations {
+      save(:command(:set_station(name, station.separation)))
+      for artist, minute in station.last_plays { save(:play(name, artist, minute)) }
+    }
+  }
+
+  fn restore(edit self, row: SnapshotRow) {
+    match row {
+      :command(command) => _ = @execute(command) catch _ { panic("a snapshot's commands succeed") }
+      :play(name, artist, minute) => {
+        edit station = @stations.get(name) else panic("a station's row comes before its plays")
+        station.record_play(artist, minute)
+      }
+    }
+  }
 }

@@ -15,6 +15,7 @@ type Step =
   | draw(Caller, Place)
   | pass(Minutes)
   | set_clock_back
+  | restart
 
 data Entry { song: Song, artist: Artist, place: Place }
 data Play { caller: Caller, artist: Artist, minute: Int }
@@ -51,7 +52,7 @@ fn Model.step(edit self, step: Step, now: Int) -> Text {
       @plays.push(Play { caller, artist: entry.artist, minute: now })
       return entry.song.name
     }
-    :pass(_) | :set_clock_back => {}
+    :pass(_) | :set_clock_back | :restart => {}
   }
 
   "done"
@@ -75,8 +76,15 @@ fn State.step(edit self, step: Step, now: Minute) -> Text {
     :move(song, place) => @run(:move_card(name(song.name), name(place.name)))
     :remove(song) => @run(:remove_card(name(song.name)))
     :draw(caller, place) => @run(:take_card(name(caller.name), name(place.name), now))
-    :pass(_) | :set_clock_back => "done"
+    :pass(_) | :set_clock_back | :restart => "done"
   }
+}
+
+fn through_snapshot(state: State) -> State {
+  var restored = State()
+  state.each_row(row => restored.restore(row))
+  expect restored == state
+  restored
 }
 
 test "the state agrees with a plain list of cards and plays" (steps: List<Step>) {
@@ -90,6 +98,7 @@ test "the state agrees with a plain list of cards and plays" (steps: List<Step>)
   for step in stock + steps {
     if step is :pass(minutes) { now += minutes }
     if step is :set_clock_back { now -= 3 }
+    if step is :restart { state = through_snapshot(state) }
     expect state.step(step, now) == model.step(step, now)
 
     for place in Place.all {

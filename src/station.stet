@@ -1,5 +1,4 @@
 // One station's artist separation, and the plays that it's measured from.
-import bytes { Bytes }
 import ./cards { ArtistKey }
 
 // Whole minutes since the start of 1970, in UTC. The range covers every Moment.
@@ -15,8 +14,6 @@ pub type Station {
   // No artist is ever dropped, since a longer separation could make an old play count again.
   pub readonly last_plays: Map<ArtistKey, Minute> = Map(),
 }
-
-pub Station is Bytes
 
 pub fn Station.new(separation: Separation) -> Station { Station { separation } }
 
