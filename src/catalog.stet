@@ -2,6 +2,7 @@
 import ./cards { Card, Name }
 import ./refusal { Refusal }
 
+// Loading a snapshot checks these too, so don't lower them once there's data.
 const max_categories = 1_000
 const max_cards = 100_000
 pub const max_cards_in_category = 10_000
@@ -12,11 +13,25 @@ pub type Catalog {
   // The category of each card, by the card's id.
   pub readonly homes: Map<Name, Name> = Map(),
 }
+  // **One category.** A card is listed only by its own category, and only once.
+  claim every category, rotation in @rotations {
+    rotation.all_distinct(card => card.id)
+      and every card in rotation { @homes.get(card.id) == category }
+  }
+  // No card is missing from its category.
+  claim every id, category in @homes {
+    @rotations.get(category) is some(rotation) and rotation.any(card => card.id == id)
+  }
+  claim @homes.size <= max_cards
+  claim every _, rotation in @rotations { rotation.size <= max_cards_in_category }
 
 pub fn Catalog.new() -> Catalog { Catalog {} }
 
 // Does nothing if the category exists.
 pub fn Catalog.add_category(edit self, category: Name) {
+  claim identical(@homes, old @homes)
+  claim if fails { identical(self, old self) }
+
   if @rotations.has(category) { return }
   if @rotations.size >= max_categories { fail Refusal.full }
   @rotations[category] = []
@@ -24,6 +39,13 @@ pub fn Catalog.add_category(edit self, category: Name) {
 
 // Puts a new card at the back of a category.
 pub fn Catalog.add_card(edit self, category: Name, card: Card) {
+  claim if succeeds { @homes.get(card.id) == category }
+  claim every other: Name {
+    other == card.id or @homes.get(other) == (old @homes).get(other)
+  }
+
+  claim if fails { identical(self, old self) }
+
   edit rotation = @rotations.get(category) else fail Refusal.no_such_category
   if @homes.has(card.id) { fail Refusal.card_exists }
   if @homes.size >= max_cards or rotation.size >= max_cards_in_category { fail Refusal.full }
@@ -33,6 +55,11 @@ pub fn Catalog.add_card(edit self, category: Name, card: Card) {
 
 // Takes a card out of its category and puts it at the back of one, which may be the same.
 pub fn Catalog.move_card(edit self, id: Name, category: Name) {
+  claim if succeeds { @homes.get(id) == category }
+  claim every other: Name { other == id or @homes.get(other) == (old @homes).get(other) }
+  claim if fails { identical(self, old self) }
+  claim never panics
+
   home = @homes.get(id) else fail Refusal.no_such_card
   size = @rotations.get(category)?.size else fail Refusal.no_such_category
   if home != category and size >= max_cards_in_category { fail Refusal.full }
@@ -42,6 +69,11 @@ pub fn Catalog.move_card(edit self, id: Name, category: Name) {
 }
 
 pub fn Catalog.remove_card(edit self, id: Name) -> Card {
+  claim if succeeds { result.id == id and not @homes.has(id) }
+  claim every other: Name { other == id or @homes.get(other) == (old @homes).get(other) }
+  claim if fails { identical(self, old self) }
+  claim never panics
+
   home = @homes.swap_remove(id) else fail Refusal.no_such_card
   edit rotation = @rotations.get(home) else panic("a card's category exists")
   position = rotation.find_where(card => card.id == id) else panic("a card is in its category")
@@ -51,6 +83,15 @@ pub fn Catalog.remove_card(edit self, id: Name) -> Card {
 // Moves the card at a position to the back of its category, and returns it.
 pub fn Catalog.send_to_back(edit self, category: Name, position: Size) -> Card {
   require @rotations.get(category) is some(cards) and position < cards.size
+  claim (old @rotations).get(category) is some(before)
+    and identical(result, before[position])
+    and @rotations.get(category) is some(after)
+    and identical(after, before.without(position) + [result])
+  claim every other: Name {
+    other == category or identical(@rotations.get(other), (old @rotations).get(other))
+  }
+
+  claim identical(@homes, old @homes)
 
   edit rotation = @rotations.get(category) else panic("the category exists")
   card = rotation.remove(position)

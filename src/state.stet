@@ -13,6 +13,14 @@ pub type State {
   pub readonly catalog: Catalog = Catalog.new(),
   pub readonly stations: Map<Name, Station> = Map(),
 }
+  // **Memory.** No command makes a station forget a play, or makes a play look older.
+  claim every method except [restore] {
+    every name, before in old @stations {
+      @stations.get(name) is some(after) and every artist, minute in before.last_plays {
+        after.last_plays.get(artist) is some(latest) and latest >= minute
+      }
+    }
+  }
 
 pub type Command =
   | set_station(name: Name, separation: Separation)
@@ -28,10 +36,27 @@ pub Command is Bytes
 // and returns its cards if it exists.
 pub shared port Engine = state_machine.Machine<State, Command, Name, Card?, Refusal, List<Card>?>
 
+// The spec's rule, which is kept apart from `Station.can_air` so that each checks the other.
+spec fn played_too_recently(station: Station, card: Card, now: Int) -> Bool {
+  station.last_plays.get(card.artist_key) is some(minute) and now - minute < station.separation
+}
+
+spec fn has_card_for(state: State, name: Name, category: Name, now: Int) -> Bool {
+  state.stations.get(name) is some(station)
+    and state.catalog.rotations.get(category) is some(rotation)
+    and rotation.any(card => not played_too_recently(station, card, now))
+}
+
 pub fn State.new() -> State { State {} }
 
 // The engine rolls nothing back, so each command makes all its checks before its first edit.
 pub fn State.execute(edit self, command: Command) -> Card? fails Refusal {
+  claim if fails { identical(self, old self) }
+  claim never panics
+
+  // **Conservation.** A card leaves the server only when it's removed by name.
+  claim every id, _ in old @catalog.homes { @catalog.homes.has(id) or command == :remove_card(id) }
+
   match command {
     :set_station(name, separation) => @set_station(name, separation)
     :take_card(station, category, now) => return @take_card(station, category, now)
@@ -49,6 +74,9 @@ pub fn may_grow(command: Command) -> Bool { command is not :remove_card(_) }
 
 // Refuses a take that would find nothing, so that a waiting station's tries aren't logged.
 pub fn State.precheck(self, command: Command) fails Refusal {
+  claim fails
+    == (command is :take_card(name, category, now) and not has_card_for(self, name, category, now))
+
   if command is :take_card(station, category, now) { _ = @next_position(station, category, now) }
 }
 
@@ -69,11 +97,50 @@ fn State.next_position(self, name: Name, category: Name, now: Minute) -> Size {
 }
 
 fn State.take_card(edit self, name: Name, category: Name, now: Minute) -> Card {
+  // A take succeeds exactly when some card can air.
+  claim succeeds == has_card_for(old self, name, category, now)
+
+  // **Separation.** The card can air, and its artist's play is recorded.
+  claim if succeeds { not played_too_recently((old @stations)[name], result, now) }
+  claim if succeeds { @stations[name].last_plays.get(result.artist_key) == now }
+
+  // **Rotation.** It was the first such card, and it's now last. No other card has moved.
+  claim if succeeds {
+    before = (old @catalog.rotations)[category]
+    before.find_where(card => not played_too_recently((old @stations)[name], card, now))
+        is some(position)
+      and result == before[position]
+      and @catalog.rotations[category] == before.without(position) + [result]
+  }
+
+  claim every other: Name {
+    other == category or @catalog.rotations.get(other) == (old @catalog.rotations).get(other)
+  }
+
   position = @next_position(name, category, now)
   card = @catalog.send_to_back(category, position)
   edit station = @stations.get(name) else panic("a position was found for this station")
   station.record_play(card.artist_key, now)
   card
+}
+
+// **No repeats.** Whatever command comes between two of a station's takes, it gets the same artist
+// only if its separation has passed.
+pub fn is_never_repeated_early(
+  take state: State,
+  name: Name,
+  categories: (Name, Name),
+  minutes: (Minute, Minute),
+  between: Command,
+) -> Bool {
+  claim result
+
+  first = state.execute(:take_card(name, categories.0, minutes.0)) catch _ { return true }
+  _ = state.execute(between) catch _ { none }
+  second = state.execute(:take_card(name, categories.1, minutes.1)) catch _ { return true }
+  first is some(a)
+    and second is some(b)
+    and (a.artist_key != b.artist_key or minutes.1 - minutes.0 >= state.stations[name].separation)
 }
 
 // ## Snapshots
