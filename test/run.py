@@ -1,16 +1,20 @@
 #!/usr/bin/env python3
 """Tries the built server on real sockets and a real disk. The runner sets PROGRAM and PORT."""
 import os
+import resource
 import socket
 import subprocess
+import time
 
 PORT = int(os.environ["PORT"])
 
 
 class Server:
+    def __init__(self, folder):
+        self.command = [os.environ["PROGRAM"], "--listen", f"127.0.0.1:{PORT}", "--data", folder]
+
     def __enter__(self):
-        command = [os.environ["PROGRAM"], "--listen", f"127.0.0.1:{PORT}"]
-        self.process = subprocess.Popen(command, stdout=subprocess.PIPE)
+        self.process = subprocess.Popen(self.command, stdout=subprocess.PIPE)
         assert self.process.stdout.readline().startswith(b"listening on")
         return self
 
@@ -46,7 +50,7 @@ class Client:
 
 
 def confirmed_changes_survive_a_kill():
-    with Server():
+    with Server("killed"):
         client = Client()
         client.expect("CATEGORY hits", "OK")
         client.expect("ADD hits a1 ABBA | Waterloo", "OK")
@@ -54,10 +58,91 @@ def confirmed_changes_survive_a_kill():
         client.expect("STATION wxyz 60", "OK")
         client.expect("TAKE hits", "CARD a1 ABBA | Waterloo")
 
-    with Server() as server:
+    with Server("killed") as server:
         client = Client()
         assert client.rotation("hits") == ["b1", "a1"]
         server.stop()
 
 
+def a_line_of_stations_is_served_in_order():
+    with Server("line") as server:
+        director = Client()
+        director.expect("CATEGORY hits", "OK")
+        director.expect("CATEGORY new", "OK")
+
+        # The server replies to STATION and joins the line with no wait between.
+        stations = [Client() for _ in range(1_000)]
+        for i, station in enumerate(stations):
+            station.expect(f"STATION s{i} 60\nTAKE hits", "OK")
+        director.expect("STATION one-too-many 60", "ERR full")
+        director.expect("STATION s0 60", "OK")
+        started = time.monotonic()
+        director.expect("TAKE hits 1", "TIMEOUT")
+        assert time.monotonic() - started >= 1
+
+        for station in stations[::2]:
+            station.socket.shutdown(socket.SHUT_RDWR)
+        director.expect("TAKE hits 1", "TIMEOUT")  # This gives the server time to notice.
+
+        # The first station can only air the last card, so the line waits until all eight are in.
+        stayers = stations[1::2]
+        director.expect("ADD new c0 Artist 0 | Song", "OK")
+        director.expect("STATION s1 60", "OK")
+        director.expect("TAKE new", "CARD c0 Artist 0 | Song")
+        for i in range(7):
+            director.expect(f"ADD hits old{i} Artist 0 | Song", "OK")
+        director.expect("ADD hits c1 Artist 1 | Song", "OK")
+
+        assert stayers[0].receive() == "CARD c1 Artist 1 | Song"
+        order = [f"old{i}" for i in range(7)] + ["c1"]
+        for i, station in enumerate(stayers[1:]):
+            assert station.receive().split()[1] == order[i % 8]
+        server.stop()
+
+
+def card_id(number):
+    return f"{number:064}"
+
+
+def the_largest_catalog_works():
+    artist, title = "a" * 200, "t" * 200
+    with Server("largest") as server:
+        director = Client()
+        for category in range(11):
+            director.expect(f"CATEGORY c{category}", "OK")
+
+        # Clients that add at once share their syncs.
+        loaders = [Client() for _ in range(200)]
+        for first in range(0, 100_000, len(loaders)):
+            for number, loader in enumerate(loaders, first):
+                loader.send(f"ADD c{number // 10_000} {card_id(number)} {artist} | {title}")
+            assert all(loader.receive() == "OK" for loader in loaders)
+            if first + len(loaders) == 10_000:
+                director.expect("ADD c0 extra Cher | Believe", "ERR full")
+        director.expect("ADD c10 extra Cher | Believe", "ERR full")
+        director.expect(f"MOVE {card_id(0)} c1", "ERR full")
+        director.expect(f"MOVE {card_id(0)} c0", "OK")
+        before = director.rotation("c0")
+        assert sorted(before) == [card_id(n) for n in range(10_000)] and before[-1] == card_id(0)
+
+        # After one take, every try has to look at a whole category.
+        director.expect("STATION wxyz 60", "OK")
+        director.expect("TAKE c0", f"CARD {before[0]} {artist} | {title}")
+        for category, loader in enumerate(loaders[:10]):
+            loader.expect(f"STATION wxyz 60\nTAKE c{category} 2", "OK")
+        assert all(loader.receive() == "TIMEOUT" for loader in loaders[:10])
+        server.stop()
+
+    with Server("largest"):
+        client = Client()
+        assert client.rotation("c0") == before[1:] + before[:1]
+        client.expect("STATION wxyz 60", "OK")
+        client.expect("TAKE c9 0", "TIMEOUT")
+
+
+_, most_files = resource.getrlimit(resource.RLIMIT_NOFILE)
+resource.setrlimit(resource.RLIMIT_NOFILE, (min(most_files, 4_096), most_files))
+
 confirmed_changes_survive_a_kill()
+a_line_of_stations_is_served_in_order()
+the_largest_catalog_works()
