@@ -13,3 +13,15 @@
 4. Every card is in exactly one category, once.
 5. If I'm refused, I've taken nothing, and once I've given up or left, I hold nobody up.
 6. What the server has confirmed survives a crash, so a restart never lets an artist repeat early.
+
+## Other rules
+- A minute is a minute of the server's clock, so a play at 9:00:59 with a separation of 1 clears at 9:01:00. If the clock is set back, plays that now seem to be in the future keep their artists blocked, even with a separation of 0. Timeouts ignore changes to the clock.
+- Artists match if they differ only in case, in spacing or in how an accent was typed. "Beyoncé", "Beyonce" and "Beyoncé feat. Jay-Z" are three artists.
+- A station's separation covers all categories and all of its connections, and a new one applies to its earlier plays too. So each artist's latest play is kept forever.
+- A station arrives when the server gets to its `TAKE`, which is after that connection's earlier requests have been answered.
+- The station at the front is served as soon as the minute comes, or within a second of a new card or a shorter separation. On an empty category it waits for a card.
+- `TAKE` with 0 seconds never waits, so it gets `TIMEOUT` if anyone is ahead, even a station whose take is just being saved. A take that's already being saved when its time runs out still gets its card.
+- A waiting station that closes its connection, or just its sending side, leaves the line and gets no reply.
+- A shutdown sends `ERR unavailable` to every station that's waiting. Places in line don't survive a restart.
+- Stations and categories can't be removed.
+- A connection is closed after 24 hours of silence between requests, or if a line takes over 30 seconds to arrive.
