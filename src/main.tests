@@ -350,3 +350,12 @@ test "whatever fails, a card that's moved is in exactly one category" {
     expect places == ("", "a1") or (places == ("a1", "") and reply != "OK")
   })
 }
+
+test "a take whose sync fails gives no card, and is reported as unconfirmed" {
+  with_server(() => {
+    set_up(["CATEGORY hits", "ADD hits a1 ABBA | Waterloo"])
+    sign_on("wxyz", 60)
+    set_disk_fault(:error)
+    expect write_bytes("wxyz", "TAKE hits\n", 5m).bytes() == "ERR unconfirmed\n"
+  })
+}
