@@ -47,6 +47,19 @@ spec fn has_card_for(state: State, name: Name, category: Name, now: Int) -> Bool
     and rotation.any(card => not played_too_recently(station, card, now))
 }
 
+spec fn names_station(command: Command, name: Name) -> Bool {
+  match command {
+    :set_station(named, _) | :take_card(named, _, _) => named == name
+    :add_category(_) | :add_card(_, _) | :move_card(_, _) | :remove_card(_) => false
+  }
+}
+
+spec fn differ_only_in(before: Catalog, after: Catalog, category: Name) -> Bool {
+  every other: Name {
+    other == category or after.rotations.get(other) == before.rotations.get(other)
+  }
+}
+
 pub fn State.new() -> State { State {} }
 
 // The engine rolls nothing back, so each command makes all its checks before its first edit.
@@ -56,6 +69,57 @@ pub fn State.execute(edit self, command: Command) -> Card? fails Refusal {
 
   // **Conservation.** A card leaves the server only when it's removed by name.
   claim every id, _ in old @catalog.homes { @catalog.homes.has(id) or command == :remove_card(id) }
+
+  // A take succeeds exactly when some card can air, and no other command gives a card.
+  claim if command is :take_card(name, category, now) {
+    succeeds == has_card_for(old self, name, category, now)
+  }
+
+  claim if succeeds { (result is not none) == (command is :take_card(_, _, _)) }
+
+  // **Separation.** The card can air, and its artist's play is the only one that's recorded.
+  claim if succeeds and command is :take_card(name, _, now) and result is some(card) {
+    before = (old @stations)[name]
+    after = @stations[name]
+    not played_too_recently(before, card, now)
+      and after.separation == before.separation
+      and after.last_plays.get(card.artist_key) == now
+      and every artist: ArtistKey {
+        artist == card.artist_key or after.last_plays.get(artist) == before.last_plays.get(artist)
+      }
+  }
+
+  // **Rotation.** It was the first such card, and it's now last. No other card has moved.
+  claim if succeeds and command is :take_card(name, category, now) and result is some(card) {
+    before = (old @catalog.rotations)[category]
+    before.find_where(each => not played_too_recently((old @stations)[name], each, now))
+        is some(position)
+      and card == before[position]
+      and @catalog.rotations[category] == before.without(position) + [card]
+      and differ_only_in(old @catalog, @catalog, category)
+  }
+
+  // **Stations.** One gets the separation that it asks for, and keeps its plays. Only a new one can
+  // be refused.
+  claim if command is :set_station(name, _) {
+    succeeds == ((old @stations).has(name) or old @stations.size < 1_000)
+  }
+
+  claim if succeeds and command is :set_station(name, separation) {
+    after = @stations[name]
+    after.separation == separation
+      and identical(@catalog, old @catalog)
+      and if (old @stations).get(name) is some(before) {
+        identical(after.last_plays, before.last_plays)
+      } else {
+        after.last_plays.is_empty()
+      }
+  }
+
+  // A command leaves alone every station that it doesn't name.
+  claim every name: Name {
+    names_station(command, name) or identical(@stations.get(name), (old @stations).get(name))
+  }
 
   match command {
     :set_station(name, separation) => @set_station(name, separation)
@@ -97,26 +161,6 @@ fn State.next_position(self, name: Name, category: Name, now: Minute) -> Size {
 }
 
 fn State.take_card(edit self, name: Name, category: Name, now: Minute) -> Card {
-  // A take succeeds exactly when some card can air.
-  claim succeeds == has_card_for(old self, name, category, now)
-
-  // **Separation.** The card can air, and its artist's play is recorded.
-  claim if succeeds { not played_too_recently((old @stations)[name], result, now) }
-  claim if succeeds { @stations[name].last_plays.get(result.artist_key) == now }
-
-  // **Rotation.** It was the first such card, and it's now last. No other card has moved.
-  claim if succeeds {
-    before = (old @catalog.rotations)[category]
-    before.find_where(card => not played_too_recently((old @stations)[name], card, now))
-        is some(position)
-      and result == before[position]
-      and @catalog.rotations[category] == before.without(position) + [result]
-  }
-
-  claim every other: Name {
-    other == category or @catalog.rotations.get(other) == (old @catalog.rotations).get(other)
-  }
-
   position = @next_position(name, category, now)
   card = @catalog.send_to_back(category, position)
   edit station = @stations.get(name) else panic("a position was found for this station")
