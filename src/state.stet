@@ -54,6 +54,10 @@ spec fn names_station(command: Command, name: Name) -> Bool {
   }
 }
 
+spec fn has_room(catalog: Catalog, category: Name) -> Bool {
+  catalog.rotations.get(category) is some(rotation) and rotation.size < 10_000
+}
+
 spec fn differ_only_in(before: Catalog, after: Catalog, category: Name) -> Bool {
   every other: Name {
     other == category or after.rotations.get(other) == before.rotations.get(other)
@@ -119,6 +123,62 @@ pub fn State.execute(edit self, command: Command) -> Card? fails Refusal {
   // A command leaves alone every station that it doesn't name.
   claim every name: Name {
     names_station(command, name) or identical(@stations.get(name), (old @stations).get(name))
+  }
+
+  // **Editing.** A valid edit is accepted. The limits are README.md's, and not the code's
+  // constants.
+  claim match command {
+    :add_category(category) =>
+      succeeds == ((old @catalog.rotations).has(category) or old @catalog.rotations.size < 1_000)
+    :add_card(category, card) => succeeds
+      == (not (old @catalog.homes).has(card.id)
+        and old @catalog.homes.size < 100_000
+        and has_room(old @catalog, category))
+    :move_card(id, category) => succeeds
+      == ((old @catalog.homes).get(id) is some(home)
+        and (home == category or has_room(old @catalog, category)))
+    :remove_card(id) => succeeds == (old @catalog.homes).has(id)
+    :set_station(_, _) | :take_card(_, _, _) => true
+  }
+
+  // A new category is empty, and one that exists keeps its cards.
+  claim if succeeds and command is :add_category(category) {
+    @catalog.rotations.get(category) == ((old @catalog.rotations).get(category) else [])
+      and differ_only_in(old @catalog, @catalog, category)
+  }
+
+  // A new card goes behind the others.
+  claim if succeeds and command is :add_card(category, card) {
+    @catalog.rotations[category] == (old @catalog.rotations)[category] + [card]
+      and differ_only_in(old @catalog, @catalog, category)
+  }
+
+  // A moved card goes to the back, with its artist and title. All the others keep their order.
+  claim if succeeds and command is :move_card(id, category) {
+    home = (old @catalog.homes)[id]
+    before = (old @catalog.rotations)[home]
+    before.find_where(card => card.id == id) is some(position)
+      and if home == category {
+        @catalog.rotations[home] == before.without(position) + [before[position]]
+      } else {
+        @catalog.rotations[home] == before.without(position)
+          and @catalog.rotations[category]
+            == (old @catalog.rotations)[category] + [before[position]]
+      }
+      and every other: Name {
+        other == home
+          or other == category
+          or @catalog.rotations.get(other) == (old @catalog.rotations).get(other)
+      }
+  }
+
+  // A removed card is gone, and all the others keep their order.
+  claim if succeeds and command is :remove_card(id) {
+    home = (old @catalog.homes)[id]
+    before = (old @catalog.rotations)[home]
+    before.find_where(card => card.id == id) is some(position)
+      and @catalog.rotations[home] == before.without(position)
+      and differ_only_in(old @catalog, @catalog, home)
   }
 
   match command {
