@@ -16,6 +16,10 @@ pub type Turns {
   holders: Map<List<u8>, tasks.UnitId> = Map(),  // The session that has each category's turn.
   waiting: waiters.Waiters = waiters.Waiters.new(),
 }
+  // **One at a time.** A turn never passes to another station without ending first.
+  claim every method {
+    every category, holder in old @holders { (@holders.get(category) else holder) == holder }
+  }
 
 pub fn Turns.new() -> Turns { Turns {} }
 
@@ -29,6 +33,8 @@ pub fn wait_for_turn(
   category: Name,
   timeout: Duration,
 ) -> Turn? {
+  claim before Lines.begin_turn(asked, _) { asked == category }
+
   waiters.wait_in_queue(
     edit connection,
     [category],
@@ -40,17 +46,49 @@ pub fn wait_for_turn(
 }
 
 fn Turns.answer_waiter(edit self, query: waiters.Query) -> waiters.Reply {
+  claim identical(@holders, old @holders)
+
   @waiting.answer(query, category => if @holders.has(category) { 0 } else { 1 })
 }
 
 fn Turns.begin_turn(edit self, category: Name, holder: tasks.UnitId) -> Turn? {
+  // **Arrival order.** A station gets the turn exactly when nobody has it, and nobody is ahead.
+  claim (result is not none)
+    == (not (old @holders).has(category.bytes)
+      and ((old @waiting).first(category) else holder) == holder)
+  claim if result is some(turn) {
+    turn.category == category and turn.holder == holder and @holders.get(category.bytes) == holder
+  } else {
+    identical(@holders, old @holders)
+  }
+
+  claim every other: List<u8> {
+    other == category.bytes or @holders.get(other) == (old @holders).get(other)
+  }
+
+  claim identical(@waiting, old @waiting)
+
   if @holders.has(category.bytes) { return none }
+
+  // The queue should only send its first station here, but it doesn't promise that in every race.
+  if @waiting.first(category) is some(first) and first != holder { return none }
+
   @holders[category.bytes] = holder
   Turn { category, holder }
 }
 
 // A cleanup can run twice, and mustn't end the turn of the station that came next.
 fn Turns.end_turn(edit self, category: Name, holder: tasks.UnitId) {
+  claim if (old @holders).get(category.bytes) == holder {
+    not @holders.has(category.bytes) and waiters.Waiters.wake called
+  } else {
+    identical(self, old self)
+  }
+
+  claim every other: List<u8> {
+    other == category.bytes or @holders.get(other) == (old @holders).get(other)
+  }
+
   if @holders.get(category.bytes) != holder { return }
   @holders.swap_remove(category.bytes)
   @waiting.wake(category, 1)
