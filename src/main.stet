@@ -11,6 +11,18 @@ import ./lines { Lines, Turns }
 import ./state { Command, Engine, State }
 import ./talk
 
+// **Arrival order.** No request takes a card without waiting for a turn, or after that turn is
+// over.
+claim before state_machine.execute<State, Command>(_, command) inside talk.respond {
+  if command is :take_card(_, _, _) {
+    lines.wait_for_turn returned some(_) and Turns.end_turn never called
+  }
+}
+
+// There's no other way to change the state, or to get a turn.
+claim never uses state_machine.call_all except [state_machine.execute, state_machine.look_up]
+claim never uses Lines.begin_turn except [lines.wait_for_turn]
+
 data Options is cli.Cli {
   listen: net.Address,  // where stations connect
   data: cli.File?,      // the folder that holds the cards and the plays (data by default)

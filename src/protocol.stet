@@ -5,10 +5,13 @@ import ./refusal { Refusal }
 import ./state { Command }
 import ./station { Separation }
 
+// A change that's simply passed on to the engine. A take has to wait in line first.
+type Edit = Command where it is not :take_card(_, _, _)
+
 pub type Request =
   | station(name: Name, separation: Separation)
   | take_card(category: Name, timeout: Duration)
-  | change(Command)
+  | change(Edit)
   | list(category: Name)
 
 pub fn parse(line: [u8]) -> Request {

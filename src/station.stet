@@ -7,7 +7,11 @@ pub type Minute = Int where -(1 << 40) <= it <= 1 << 40
 // A number of minutes.
 pub type Separation = Int where 0 <= it
 
-pub fn minute_of(moment: Moment) -> Minute { moment.micros().floor_div(60_000_000) }
+pub fn minute_of(moment: Moment) -> Minute {
+  claim result * 60_000_000 <= moment.micros() < (result + 1) * 60_000_000
+
+  moment.micros().floor_div(60_000_000)
+}
 
 pub type Station {
   pub readonly separation: Separation,

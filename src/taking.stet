@@ -3,9 +3,9 @@ import tasks
 import server/listener
 import server/state_machine
 import ./cards { Card, Name }
-import ./lines { Turn }
+import ./lines { Lines, Turn }
 import ./refusal { Refusal }
-import ./state { Engine }
+import ./state { Command, Engine, State }
 import ./station { minute_of }
 
 // How often the station that has the turn tries again. That covers everything that can end its
@@ -22,6 +22,30 @@ pub fn wait_for_card(
   category: Name,
   timeout: Duration,
 ) -> Card? {
+  // **Arrival order.** A station joins its line once, and only takes while it has the turn.
+  claim before lines.wait_for_turn(_, asked, patience) {
+    asked == category and patience == timeout and lines.wait_for_turn never called
+  }
+
+  claim before try_to_take(turn, name) {
+    name == station
+      and Lines.end_turn never called
+      and any lines.wait_for_turn returned some(given) { given.category == turn.category }
+  }
+
+  // However the wait ends, the turn is given back.
+  claim after lines.wait_for_turn returned some(_) { Lines.end_turn called }
+
+  // It takes one card at most, and returns the one that it took.
+  claim before try_to_take(_, _) { not try_to_take returned some(_) }
+  claim if succeeds {
+    if result is some(card) {
+      last try_to_take returned some(card)
+    } else {
+      try_to_take never returned some(_)
+    }
+  }
+
   connection.flush()  // The replies to earlier requests mustn't wait for this one.
 
   // Nothing may wait between here and the line, or a later station could get in first.
@@ -41,6 +65,22 @@ pub fn wait_for_card(
 }
 
 fn try_to_take(turn: Turn, station: Name) -> Card? {
+  // It asks for this station's card from the turn's category, in the minute that the clock shows.
+  claim before state_machine.execute<State, Command>(_, command) {
+    command is :take_card(name, category, minute)
+      and name == station
+      and category == turn.category
+      and last Clock.now returned moment
+      and minute == minute_of(moment)
+  }
+
+  // It asks once, and never drops a card that the engine gave.
+  claim state_machine.execute.calls.size <= 1
+  claim if succeeds {
+    last state_machine.execute<State, Command, Name, Card?> returned result
+      or (result is none and state_machine.execute never returned _)
+  }
+
   now = minute_of(Clock.now())
   state_machine.execute(
     Engine,
