@@ -120,6 +120,27 @@ test "a take needs a station and a category" {
   })
 }
 
+test "a STATION that's refused doesn't change whom the connection speaks for" {
+  with_server(() => {
+    set_up(["CATEGORY hits", "ADD hits a1 ABBA | Waterloo", "STATION kabc 0"])
+    sign_on("wxyz", 60)
+    expect send("wxyz", "TAKE hits") == "CARD a1 ABBA | Waterloo"
+
+    set_disk_fault(:full)
+    for connection in ["wxyz", "stranger"] {
+      expect write_bytes(connection, "STATION kabc 0\n", 1m).bytes() == "ERR unavailable\n"
+    }
+
+    set_disk_fault(:ok)
+    wait(1m)
+    expect send("wxyz", "TAKE hits 0") == "TIMEOUT"
+    expect send("stranger", "TAKE hits 0") == "ERR no_station"
+
+    expect send("wxyz", "STATION kabc 0") == "OK"
+    expect send("wxyz", "TAKE hits 0") == "CARD a1 ABBA | Waterloo"
+  })
+}
+
 // Returns what has arrived on the connection, or arrives within two seconds.
 fn receive(connection: Str) -> Text {
   write_bytes(connection, "", 2s).bytes().utf8_lossy().trim_end()

@@ -8,7 +8,7 @@ import ./cards { Name }
 import ./catalog
 import ./protocol { Request, format_card }
 import ./refusal { Refusal }
-import ./state { Engine }
+import ./state { Command, Engine, State }
 import ./taking
 
 const max_line_size = 1_024
@@ -48,6 +48,38 @@ pub fn handle_connection(edit connection: listener.Connection) fails listener.En
 
 // `station` is the one that this connection speaks for.
 fn respond(edit connection: listener.Connection, edit station: Name?, request: Request) -> Text {
+  // Only a `STATION` that's confirmed changes whom the connection speaks for.
+  claim if succeeds and request is :station(name, _) {
+    station == name
+  } else {
+    station == old station
+  }
+
+  // The engine is given what was asked for, and a take is for this connection's station.
+  claim before state_machine.execute<State, Command>(_, command) {
+    match request {
+      :station(name, separation) => command == :set_station(name, separation)
+      :take_card(_, _) => command is :take_card(name, _, _) and old station == name
+      :change(asked) => command == asked
+      :list(_) => false
+    }
+  }
+
+  claim before taking.wait_for_card(_, _, category, timeout) {
+    request == :take_card(category, timeout)
+  }
+
+  // A change is confirmed only once the engine has saved it, and a card that's taken is reported.
+  claim if succeeds and request is :station(_, _) | :change(_) { state_machine.execute returned _ }
+  claim every taking.wait_for_card returned taken {
+    succeeds
+      and if taken is some(card) {
+        result == "CARD {format_card(card)}"
+      } else {
+        result is "TIMEOUT" | "ERR unavailable"
+      }
+  }
+
   match request {
     :station(name, separation) => {
       _ = state_machine.execute(Engine, :set_station(name, separation))
