@@ -166,6 +166,34 @@ test "a station waits until the minute when its separation is over" {
   })
 }
 
+test "stations that give no timeout wait for as long as it takes, and keep their places" {
+  with_server(() => {
+    set_up(["CATEGORY hits", "CATEGORY new", "ADD new a1 ABBA | Waterloo"])
+    for station in ["wxyz", "kabc"] {
+      sign_on(station, 60)
+      expect send(station, "TAKE hits") == ""
+    }
+
+    wait(24h * 400)
+    expect send("editor", "MOVE a1 hits") == "OK"
+    expect receive("wxyz") == "CARD a1 ABBA | Waterloo"
+    expect receive("kabc") == "CARD a1 ABBA | Waterloo"
+  })
+}
+
+test "the station at the front gets a new card within a second, whenever it's added" {
+  delay = 250ms * each(0..12)
+  with_server(() => {
+    block_wxyz()
+    expect send("wxyz", "TAKE hits") == ""
+    wait(delay)
+    expect write_bytes("director", "ADD hits b1 Blondie | Call Me\n", 2s).bytes() == "OK\n"
+    added_at = checkpoint().at - 100  // write_bytes returns 100 ms after the reply.
+    expect receive("wxyz") == "CARD b1 Blondie | Call Me"
+    expect checkpoint().at - 100 <= added_at + 1_000
+  })
+}
+
 test "a station that can't be served holds up its own category, and no other" {
   with_server(() => {
     block_wxyz()

@@ -9,6 +9,17 @@ test added_card {
   "ADD hits a1 Sigur Rós | Either | Or"            => "a1 Sigur Rós | Either | Or"
 }
 
+test parse {
+  "STATION wxyz 60" => :station("wxyz", 60)
+  "TAKE hits"       => :take_card("hits", forever)
+  "TAKE hits 0"     => :take_card("hits", 0s)
+  "TAKE hits 90"    => :take_card("hits", 90s)
+  "CATEGORY Hits"   => :change(:add_category("Hits"))
+  "MOVE a1 gold"    => :change(:move_card("a1", "gold"))
+  "REMOVE a-1_b.2"  => :change(:remove_card("a-1_b.2"))
+  "LIST hits"       => :list("hits")
+}
+
 test "malformed arguments are refused" {
   line = each(
     "STATION wxyz",

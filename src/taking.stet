@@ -92,7 +92,10 @@ fn try_to_take(turn: Turn, station: Name) -> Card? {
 
 // Tries are on the clock's whole seconds, so that one comes just as each minute begins.
 fn time_until_retry(now: Moment) -> Duration {
-  now.round_down(retry_interval) + retry_interval - now
+  // A new card is noticed within a second, and a station that's waiting never spins.
+  claim 0s < result <= 1s
+
+  retry_interval - (now - now.round_down(retry_interval))
 }
 
 // Fails at once if the station disconnects, so that no card is taken for it.
