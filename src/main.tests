@@ -58,6 +58,45 @@ test "a line that isn't a command closes the connection, and the lines after it 
   })
 }
 
+test "a line may have 1,024 bytes, with either line ending" {
+  with_server(() => {
+    for ending in ["", "\r"] {
+      expect send("director", "CATEGORY hits".pad_end(1_024) + ending) == "OK"
+    }
+  })
+}
+
+// Whether the server has closed the connection, or does within a second.
+fn is_closed(connection: Str) -> Bool { write_bytes(connection, "", 1s).is_closed() }
+
+test "a connection is closed after 24 hours of silence, and no sooner" {
+  with_server(() => {
+    set_up(["CATEGORY hits"])
+    wait(24h - 2s)
+    expect not is_closed("director")
+    wait(1s)
+    expect is_closed("director")
+  })
+}
+
+test "a line has 30 seconds to arrive, and half of one is never run" {
+  with_server(() => {
+    set_up(["CATEGORY hits", "ADD hits a1 ABBA | Waterloo"])
+    expect write_bytes("director", "CATEGORY", 29s).bytes() == ""
+    set_up([" gold"])
+
+    expect not write_bytes("director", "REMOVE a", 20s).is_closed()
+    expect not write_bytes("director", "1", 9s).is_closed()
+    wait(1s)
+    expect is_closed("director")
+
+    expect write_bytes("quitter", "REMOVE a1", 1s).bytes() == ""
+    close("quitter")
+    wait(1s)
+    expect rotation("hits") == "a1"
+  })
+}
+
 // Opens a connection that's named after its station.
 fn sign_on(station: Str, separation: Int) {
   expect send(station, "STATION {station} {separation}") == "OK"
