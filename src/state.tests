@@ -121,3 +121,12 @@ test "there's room for exactly 1,000 stations and 1,000 categories" {
 
   expect state.run(:set_station("s0", 30)) == "done" and state.run(:add_category("c0")) == "done"
 }
+
+test may_grow {
+  :remove_card("a1")                    => false
+  :add_card("hits", card("a1", "ABBA")) => true
+  :add_category("hits")                 => true
+  :move_card("a1", "hits")              => true
+  :set_station("wxyz", 60)              => true
+  :take_card("wxyz", "hits", 0)         => true
+}

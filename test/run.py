@@ -10,11 +10,12 @@ PORT = int(os.environ["PORT"])
 
 
 class Server:
-    def __init__(self, folder):
+    def __init__(self, folder, **settings):
+        self.environment = os.environ | settings
         self.command = [os.environ["PROGRAM"], "--listen", f"127.0.0.1:{PORT}", "--data", folder]
 
     def __enter__(self):
-        self.process = subprocess.Popen(self.command, stdout=subprocess.PIPE)
+        self.process = subprocess.Popen(self.command, stdout=subprocess.PIPE, env=self.environment)
         assert self.process.stdout.readline().startswith(b"listening on")
         return self
 
@@ -140,9 +141,36 @@ def the_largest_catalog_works():
         client.expect("TAKE c9 0", "TIMEOUT")
 
 
+def cards_can_be_removed_when_memory_is_short():
+    label = "x" * 200
+    with Server("memory", STET_MEMORY="64M") as server:
+        director = Client()
+        for category in range(10):
+            director.expect(f"CATEGORY c{category}", "OK")
+
+        loaders = [Client() for _ in range(50)]
+        added = []
+        for first in range(0, 100_000, len(loaders)):
+            for number, loader in enumerate(loaders, first):
+                loader.send(f"ADD c{number // 1_000 % 10} {card_id(number)} {label} | {label}")
+            replies = [loader.receive() for loader in loaders]
+            added += [card_id(n) for n, reply in enumerate(replies, first) if reply == "OK"]
+            if set(replies) != {"OK"}:
+                break
+        assert set(replies) - {"OK"} == {"ERR unavailable"}
+        director.expect(f"REMOVE {added.pop()}", "OK")
+        server.stop()
+
+    with Server("memory"):
+        client = Client()
+        kept = [card for category in range(10) for card in client.rotation(f"c{category}")]
+        assert sorted(kept) == added
+
+
 _, most_files = resource.getrlimit(resource.RLIMIT_NOFILE)
 resource.setrlimit(resource.RLIMIT_NOFILE, (min(most_files, 4_096), most_files))
 
 confirmed_changes_survive_a_kill()
 a_line_of_stations_is_served_in_order()
 the_largest_catalog_works()
+cards_can_be_removed_when_memory_is_short()
