@@ -99,7 +99,7 @@ fn respond(edit connection: listener.Connection, edit station: Name?, request: R
       "OK"
     }
     :list(category) => {
-      connection.reserve_memory(listing_memory)
+      connection.reserve_memory(listing_memory) catch :full { return "ERR unavailable" }
       listing(category)
     }
   }

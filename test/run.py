@@ -159,6 +159,11 @@ def cards_can_be_removed_when_memory_is_short():
                 break
         assert set(replies) - {"OK"} == {"ERR unavailable"}
         director.expect(f"REMOVE {added.pop()}", "OK")
+
+        # A listing waits 30 seconds for memory, unless its client has stopped sending.
+        director.send("LIST c0")
+        director.socket.shutdown(socket.SHUT_WR)
+        assert director.receive() == "ERR unavailable"
         server.stop()
 
     with Server("memory"):
