@@ -13,7 +13,6 @@ import ./state { Engine }
 
 const port = 8090
 const first_arrival_ms = 1_000  // By then, the categories are filled and the stations signed on.
-const arrival_gap_ms = 300
 const run_time = 8m  // SIGTERM comes then. Seven visits can each wait for a new minute first.
 
 const stock = """
@@ -28,25 +27,52 @@ const stock = """
 type Category = hits | gold
 type Caller = wxyz | kabc  // Each has a separation of one minute.
 type Seconds = Int where 1 <= it <= 70
-type Patience = endless | times_out(Seconds) | closes(Seconds) | resets(Seconds)
+type Exit = close | reset | half_close
+type Patience = endless | never_waits | times_out(Seconds) | leaves(Exit, Seconds)
+
+// With steps of a whole second, stations arrive and time out at the very moment when others do.
+table Pace  | gap_ms: Int {
+  staggered | 300
+  in_step   | 1_000
+}
 
 // One connection, which asks for one card. Visits arrive in the order in which they're listed.
 data Visit { caller: Caller, category: Category, patience: Patience }
 type Visits = List<Visit> where it.size <= 7
 
-fn arrival_ms(index: Int) -> Int { first_arrival_ms + index * arrival_gap_ms }
+fn Pace.arrival_ms(self, index: Int) -> Int { first_arrival_ms + index * @gap_ms }
 
-fn script(index: Int, visit: Visit) -> Client {
-  timeout = if visit.patience is :times_out(seconds) { " {seconds}" } else { "" }
+// How long a visit waits at most. Each that leaves has a millisecond of its own, since one that
+// left just as it was served would take a card that no test could see.
+fn Visit.patience_ms(self, index: Int) -> Int {
+  match @patience {
+    :endless => run_time.ms()
+    :never_waits => 0
+    :times_out(seconds) => seconds * 1_000
+    :leaves(_, seconds) => seconds * 1_000 + index + 1
+  }
+}
+
+fn script(pace: Pace, index: Int, visit: Visit) -> Client {
+  timeout = match visit.patience {
+    :never_waits => " 0"
+    :times_out(seconds) => " {seconds}"
+    :endless | :leaves(_, _) => ""
+  }
+
   var steps: List<Step> = [
     Step { after_ms: 500, action: :dial(port) },
     test_peers.send(0, "STATION {visit.caller.name} 1\n"),
-    test_peers.send(arrival_ms(index) - 500, "TAKE {visit.category.name}{timeout}\n"),
+    test_peers.send(pace.arrival_ms(index) - 500, "TAKE {visit.category.name}{timeout}\n"),
   ]
-  match visit.patience {
-    :closes(seconds) => steps.push(Step { after_ms: seconds * 1_000, action: :close })
-    :resets(seconds) => steps.push(Step { after_ms: seconds * 1_000, action: :reset })
-    :endless | :times_out(_) => {}
+  if visit.patience is :leaves(exit, _) {
+    action: test_peers.Action = match exit {
+      :close => :close
+      :reset => :reset
+      :half_close => :shutdown
+    }
+
+    steps.push(Step { after_ms: visit.patience_ms(index), action })
   }
 
   Client { name: "{index}", steps }
@@ -101,21 +127,18 @@ fn ids_in_all_categories() -> List<Text>? {
 
 fn has_each_card_once() -> Bool { Seen.cards() is none or Seen.cards() == ["a1", "a2", "b1"] }
 
-fn was_waiting_at(index: Int, visit: Visit, at_ms: Int) -> Bool {
-  if Seen.reply_to(index) is some(reply) and reply.at_ms <= at_ms { return false }
-  match visit.patience {
-    :endless => true
-    :times_out(seconds) | :closes(seconds) | :resets(seconds) =>
-      at_ms < arrival_ms(index) + seconds * 1_000
-  }
+// When a visit's wait ended, or will if it gets no reply.
+fn end_ms(pace: Pace, index: Int, visit: Visit) -> Int {
+  gives_up_at = pace.arrival_ms(index) + visit.patience_ms(index)
+  min(Seen.reply_to(index)?.at_ms else gives_up_at, gives_up_at)
 }
 
-fn is_served_in_order(visits: [Visit]) -> Bool {
+fn is_served_in_order(pace: Pace, visits: [Visit]) -> Bool {
   for later, visit in visits {
     reply = Seen.reply_to(later) else continue
     if not reply.line.starts_with("CARD") { continue }
     for earlier, other in visits[..later] {
-      if other.category == visit.category and was_waiting_at(earlier, other, reply.at_ms) {
+      if other.category == visit.category and reply.at_ms < end_ms(pace, earlier, other) {
         return false
       }
     }
@@ -125,8 +148,8 @@ fn is_served_in_order(visits: [Visit]) -> Bool {
 }
 
 // Returns each visit's reply, and the second of the run in which it came.
-fn play(visits: [Visit]) -> List<Text> {
-  var clients = List.filled_by(visits.size, index => script(index, visits[index]))
+fn play(pace: Pace, visits: [Visit]) -> List<Text> {
+  var clients = List.filled_by(visits.size, index => script(pace, index, visits[index]))
   clients.push(Client {
     name: "director",
     steps: [Step { after_ms: 100, action: :dial(port) }, test_peers.send(0, stock)],
@@ -136,7 +159,7 @@ fn play(visits: [Visit]) -> List<Text> {
   sim.set_max_delay(0s)
   fake_net.Network.set_faults(fake_net.no_faults)
   outcome = always(
-    () => has_each_card_once() and is_served_in_order(visits),
+    () => has_each_card_once() and is_served_in_order(pace, visits),
     () => {
       simulate(only: [], () => with_peers(run_time + 1m, [], clients, hear, () => {
         tasks.cancel_when(() => main.serve("127.0.0.1", port, "data"), audit_cards) catch e {
@@ -162,11 +185,11 @@ with fake_net,
   Seen = Record {}
 
 test "a line keeps its order as stations time out, disconnect and are served" {
-  replies = play([
+  replies = play(:staggered, [
     Visit { caller: :wxyz, category: :gold, patience: :endless },
     Visit { caller: :wxyz, category: :gold, patience: :times_out(5) },
-    Visit { caller: :kabc, category: :gold, patience: :resets(2) },
-    Visit { caller: :wxyz, category: :gold, patience: :closes(9) },
+    Visit { caller: :kabc, category: :gold, patience: :leaves(:reset, 2) },
+    Visit { caller: :wxyz, category: :gold, patience: :leaves(:close, 9) },
     Visit { caller: :kabc, category: :gold, patience: :endless },
     Visit { caller: :wxyz, category: :gold, patience: :endless },
     Visit { caller: :wxyz, category: :hits, patience: :endless },
@@ -182,24 +205,65 @@ test "a line keeps its order as stations time out, disconnect and are served" {
   ]
 }
 
-test "whatever stations do, each is served in order or refused on time" (visits: Visits) {
-  set_time_limit(120s)
-  _ = play(visits)
+data Play { caller: Caller, artist: Text, at_ms: Int }
 
-  var plays = Set<(Caller, Text, Int)>()
+fn minute_at(ms: Int) -> Int { ms / 60_000 }
+
+fn has_card_that_can_air(visit: Visit, plays: [Play], at_ms: Int) -> Bool {
+  artists = match visit.category {
+    :hits => "ABBA Blondie"
+    :gold => "ABBA"
+  }
+
+  artists.words().any(artist => not plays.any(play => {
+    play.caller == visit.caller
+      and play.artist == artist
+      and play.at_ms <= at_ms
+      and minute_at(play.at_ms) == minute_at(at_ms)
+  }))
+}
+
+// Only the first moment at the front, and the start of each minute, can make a card ready to air.
+fn expect_no_needless_wait(pace: Pace, visits: [Visit], plays: [Play]) {
+  for index, visit in visits {
+    var at_ms = pace.arrival_ms(index)
+    for earlier, other in visits[..index] {
+      if other.category == visit.category { at_ms = max(at_ms, end_ms(pace, earlier, other)) }
+    }
+
+    while at_ms < end_ms(pace, index, visit) {
+      expect not has_card_that_can_air(visit, plays, at_ms)
+      at_ms = (minute_at(at_ms) + 1) * 60_000
+    }
+  }
+}
+
+test "whatever stations do, each is served in order and promptly, or refused on time" (
+  pace: Pace,
+  visits: Visits,
+) {
+  set_time_limit(120s)
+  _ = play(pace, visits)
+
+  var plays = List<Play>()
   for index, visit in visits {
     reply = Seen.reply_to(index) else {
-      expect visit.patience is :closes(_) | :resets(_)
+      expect visit.patience is :leaves(_, _)
       continue
     }
 
+    gives_up_at = pace.arrival_ms(index) + visit.patience_ms(index)
     if reply.line == "TIMEOUT" {
-      expect visit.patience is :times_out(seconds)
-        and reply.at_ms == arrival_ms(index) + seconds * 1_000
+      expect visit.patience is :never_waits | :times_out(_) and reply.at_ms == gives_up_at
     } else {
       ["CARD", _, artist, ..] =
         reply.line.words().list() else panic("got {reply.line} at {reply.at_ms}")
-      expect plays.add((visit.caller, artist, reply.at_ms / 60_000))
+      expect reply.at_ms <= gives_up_at
+      plays.push(Play { caller: visit.caller, artist, at_ms: reply.at_ms })
     }
   }
+
+  expect Set.of(plays.map(play => (play.caller, play.artist, minute_at(play.at_ms)))).size
+    == plays.size
+  expect_no_needless_wait(pace, visits, plays)
 }
