@@ -31,6 +31,9 @@ pub type Card {
 pub Card is Bytes
 
 pub fn Card.new(id: Name, artist: Label, title: Label) -> Card {
+  claim result.id == id and result.artist == artist and result.title == title
+  claim result.artist_key == key_of(artist)
+
   Card { id, artist, title, artist_key: key_of(artist) }
 }
 

@@ -138,6 +138,23 @@ test "separation holds across categories, connections and a power failure" {
   })
 }
 
+test "an artist can't repeat under another spelling, but a different name can air" {
+  with_server(() => {
+    set_up(["CATEGORY hits", "ADD hits c1 Céline Dion | Think Twice"])
+    set_up([
+      "ADD hits c2 CÉLINE  DION | Ashes",
+      "ADD hits c3 Ce\u{301}line\u{a0}Dion | Taking Chances",
+    ])
+    set_up([
+      "ADD hits c4 Celine Dion | Think Twice",
+      "ADD hits c5 Céline Dion & Bee Gees | Immortality",
+    ])
+    sign_on("wxyz", 60)
+    for id in ["c1", "c4", "c5"] { expect send("wxyz", "TAKE hits 0").starts_with("CARD {id} ") }
+    expect send("wxyz", "TAKE hits 0") == "TIMEOUT"
+  })
+}
+
 test "a longer separation applies to earlier plays" {
   with_server(() => {
     set_up(["CATEGORY hits", "ADD hits a1 ABBA | Waterloo", "ADD hits b1 Blondie | Call Me"])

@@ -20,6 +20,16 @@ test parse {
   "LIST hits"       => :list("hits")
 }
 
+test "names and numbers are read exactly as they were sent" (a: Name, b: Name, count: Separation) {
+  expect parse("STATION {a} {count}") == :station(a, count)
+  expect parse("TAKE {a} {count}") == :take_card(a, Duration.from_seconds(count))
+  expect parse("CATEGORY {a}") == :change(:add_category(a))
+  expect parse("ADD {a} {b} ABBA | SOS") == :change(:add_card(a, Card(b, "ABBA", "SOS")))
+  expect parse("MOVE {a} {b}") == :change(:move_card(a, b))
+  expect parse("REMOVE {a}") == :change(:remove_card(a))
+  expect parse("LIST {a}") == :list(a)
+}
+
 test "malformed arguments are refused" {
   line = each(
     "STATION wxyz",
