@@ -1,8 +1,8 @@
 // These tests run the real main on a simulated network, disk and clock.
 import tasks
 import server/scenarios {
-  checkpoint, close, move_clock, power_loss, send_sigterm, set_disk_fault, start, start_build, wait,
-  write_bytes,
+  checkpoint, close, count_writes_containing, move_clock, power_loss, send_sigterm, set_disk_fault,
+  start, start_build, wait, write_bytes,
 }
 
 with scenarios
@@ -402,6 +402,21 @@ test "a take that can't be saved changes nothing, and holds nobody up" {
     wait(1m)
     expect rotation("hits") == "a1 b1"
     expect send("wxyz", "TAKE hits") == "CARD a1 ABBA | Waterloo"
+  })
+}
+
+test "a waiting station's tries aren't saved, so a full disk doesn't cost it its place" {
+  with_server(() => {
+    block_wxyz()
+    writes = count_writes_containing("wxyz")
+    expect send("wxyz", "TAKE hits") == ""
+    wait(10s)
+    expect count_writes_containing("wxyz") == writes
+
+    set_disk_fault(:full, optional: true)
+    wait(30s)
+    set_disk_fault(:ok)
+    expect write_bytes("wxyz", "", 2m).bytes() == "CARD a1 ABBA | Waterloo\n"
   })
 }
 

@@ -65,6 +65,15 @@ def confirmed_changes_survive_a_kill():
         server.stop()
 
 
+def the_data_is_private_and_a_port_in_use_is_an_error():
+    with Server("private"):
+        Client().expect("CATEGORY hits", "OK")
+        for folder, _, files in os.walk("private"):
+            for path in [folder] + [f"{folder}/{name}" for name in files]:
+                assert os.stat(path).st_mode & 0o077 == 0, path
+        assert subprocess.run(Server("second").command, timeout=60).returncode == 1
+
+
 def a_line_of_stations_is_served_in_order():
     with Server("line") as server:
         director = Client()
@@ -176,6 +185,7 @@ _, most_files = resource.getrlimit(resource.RLIMIT_NOFILE)
 resource.setrlimit(resource.RLIMIT_NOFILE, (min(most_files, 4_096), most_files))
 
 confirmed_changes_survive_a_kill()
+the_data_is_private_and_a_port_in_use_is_an_error()
 a_line_of_stations_is_served_in_order()
 the_largest_catalog_works()
 cards_can_be_removed_when_memory_is_short()
