@@ -15,7 +15,10 @@ class Server:
         self.command = [os.environ["PROGRAM"], "--listen", f"127.0.0.1:{PORT}", "--data", folder]
 
     def __enter__(self):
-        self.process = subprocess.Popen(self.command, stdout=subprocess.PIPE, env=self.environment)
+        # With no umask, only the server itself can keep its files private.
+        self.process = subprocess.Popen(
+            self.command, stdout=subprocess.PIPE, env=self.environment, umask=0
+        )
         assert self.process.stdout.readline().startswith(b"listening on")
         return self
 
