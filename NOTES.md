@@ -5,6 +5,7 @@
 - **Who may connect?** The spec has no sign-in, so anyone who can reach the port may speak for any station and change any category. Listen on a network that only the group can reach.
 - **Where do cards and separation times come from?** The spec doesn't say. Cards are managed over the same protocol, and each station states its own separation when it connects.
 - **When is a card played?** Stations don't report what they air, so a card counts as played in the minute when it's taken, even if the reply never arrives.
+- **How long may a station that has vanished keep its place?** The server only knows that a station has left once the close reaches it. If the station has lost its network, or the close is stuck behind more than 64 KB of later requests, it stays in line until it times out or is given a card. That falls short of rule 5. Ending it sooner would take a heartbeat or a longest wait, and the spec has neither.
 
 ## Rules that must always hold
 1. My station is never given an artist that it played less than its separation time ago. Exactly that many minutes is enough.
@@ -23,5 +24,7 @@
 - `TAKE` with 0 seconds never waits, so it gets `TIMEOUT` if anyone is ahead, even a station whose take is just being saved. A take that's already being saved when its time runs out still gets its card.
 - A waiting station that closes its connection, or just its sending side, leaves the line and gets no reply.
 - A shutdown sends `ERR unavailable` to every station that's waiting. Places in line don't survive a restart.
+- A `STATION` that gets an `ERR` leaves the connection speaking for the station that it did before, if any.
+- When memory is short, `REMOVE` is the only change that's accepted, so takes get `ERR unavailable` too. `LIST` waits up to 30 seconds for memory, and then gets the same.
 - Stations and categories can't be removed.
-- A connection is closed after 24 hours of silence between requests, or if a line takes over 30 seconds to arrive.
+- A connection is closed after 24 hours of silence between requests, or if a line takes over 30 seconds to arrive. Waiting for a card doesn't count as silence.
