@@ -34,6 +34,9 @@ pub fn wait_for_turn(
   timeout: Duration,
 ) -> Turn? {
   claim before Lines.begin_turn(asked, _) { asked == category }
+  claim if succeeds and result is some(turn) {
+    any Lines.begin_turn returned some(given) { given.category == turn.category }
+  }
 
   waiters.wait_in_queue(
     edit connection,

@@ -10,6 +10,7 @@ import server/state_machine
 import ./lines { Lines, Turns }
 import ./state { Command, Engine, State }
 import ./talk
+import ./taking
 
 // **Arrival order.** No request takes a card without waiting for a turn, or after that turn is
 // over.
@@ -22,6 +23,7 @@ claim before state_machine.execute<State, Command>(_, command) inside talk.respo
 // There's no other way to change the state, or to get a turn.
 claim never uses state_machine.call_all except [state_machine.execute, state_machine.look_up]
 claim never uses Lines.begin_turn except [lines.wait_for_turn]
+claim never uses lines.wait_for_turn except [taking.wait_for_card]
 
 data Options is cli.Cli {
   listen: net.Address,  // where stations connect

@@ -37,6 +37,7 @@ pub fn wait_for_card(
   claim after lines.wait_for_turn returned some(_) { Lines.end_turn called }
 
   // It takes one card at most, and returns the one that it took.
+  claim never uses state_machine.execute except [try_to_take]
   claim before try_to_take(_, _) { not try_to_take returned some(_) }
   claim if succeeds {
     if result is some(card) {
