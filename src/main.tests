@@ -155,6 +155,19 @@ test "an artist can't repeat under another spelling, but a different name can ai
   })
 }
 
+test "an invisible character doesn't let an artist repeat" {
+  with_server(() => {
+    set_up(["CATEGORY hits", "ADD hits m1 Metallica | One"])
+    set_up([
+      "ADD hits m2 \u{feff}Metallica | Fuel",
+      "ADD hits m3 Metal\u{ad}lica\u{200b} | Battery",
+    ])
+    sign_on("wxyz", 60)
+    expect send("wxyz", "TAKE hits 0") == "CARD m1 Metallica | One"
+    expect send("wxyz", "TAKE hits 0") == "TIMEOUT"
+  })
+}
+
 test "a longer separation applies to earlier plays" {
   with_server(() => {
     set_up(["CATEGORY hits", "ADD hits a1 ABBA | Waterloo", "ADD hits b1 Blondie | Call Me"])
