@@ -37,10 +37,12 @@ pub fn Card.new(id: Name, artist: Label, title: Label) -> Card {
   Card { id, artist, title, artist_key: key_of(artist) }
 }
 
-// A difference in case, in spacing or in how an accent was typed mustn't let an artist repeat.
-fn key_of(artist: Str) -> ArtistKey {
+// A difference in case, in spacing, in invisible characters or in how an accent was typed mustn't
+// let an artist repeat. A key's own key has to be itself, since saved keys come through here again.
+pub fn key_of(artist: Str) -> ArtistKey {
   var spaced = ""
   for c in artist.chars {
+    if unicode.is_default_ignorable(c) { continue }
     spaced.push_char(if c.is_space() { ' ' } else { c })
   }
 

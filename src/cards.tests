@@ -71,3 +71,17 @@ test "no invisible character makes another artist, wherever it is" {
     for at in [0, 1, 2, 4, 5, 6] { expect key_of("{name[..at]}{c}{name[at..]}") == key_of(name) }
   }
 }
+
+// These change, combine or swap places when their case is folded or their accents are sorted.
+const awkward: List<Char> =
+  "iIıİįαᾳΐßẞǰ \u{a0}\u{200b}\u{34f}\u{301}\u{307}\u{315}\u{323}\u{345}\u{1112}\u{1161}".char_list()
+
+test "a key's key is itself, so a restart never parts a play from its cards" (
+  any_text: Text,
+  picks: List<u8>,
+) {
+  for artist in [any_text, picks.map(n => "{awkward[n % awkward.size]}").join("")] {
+    key = key_of(artist)
+    expect key_of(Text(key)) == key
+  }
+}

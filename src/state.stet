@@ -2,7 +2,7 @@
 // nothing here may use a port, and a take carries its own time.
 import bytes { Bytes }
 import server/state_machine
-import ./cards { ArtistKey, Card, Name }
+import ./cards { ArtistKey, Card, Name, key_of }
 import ./catalog { Catalog }
 import ./refusal { Refusal }
 import ./station { Minute, Separation, Station }
@@ -13,8 +13,8 @@ pub type State {
   pub readonly catalog: Catalog = Catalog.new(),
   pub readonly stations: Map<Name, Station> = Map(),
 }
-  // **Memory.** No command makes a station forget a play, or makes a play look older.
-  claim every method except [restore] {
+  // **Memory.** Nothing makes a station forget a play, or makes a play look older.
+  claim every method {
     every name, before in old @stations {
       @stations.get(name) is some(after) and every artist, minute in before.last_plays {
         after.last_plays.get(artist) is some(latest) and latest >= minute
@@ -269,12 +269,21 @@ pub State is state_machine.InRows {
     }
   }
 
+  // The keys are made again, since the build that saved them may have told more spellings apart.
   fn restore(edit self, row: SnapshotRow) {
     match row {
-      :command(command) => _ = @execute(command) catch _ { panic("a snapshot's commands succeed") }
+      :command(saved) => {
+        command: Command = if saved is :add_card(category, card) {
+          :add_card(category, Card(card.id, card.artist, card.title))
+        } else {
+          saved
+        }
+
+        _ = @execute(command) catch _ { panic("a snapshot's commands succeed") }
+      }
       :play(name, artist, minute) => {
         edit station = @stations.get(name) else panic("a station's row comes before its plays")
-        station.record_play(artist, minute)
+        station.record_play(key_of(Text(artist)), minute)
       }
     }
   }

@@ -1,4 +1,5 @@
 // Compares the State with a plain model, which is written from the spec's words.
+import bytes
 
 // With few of each, generated steps often meet.
 type Place = hits | gold
@@ -109,6 +110,34 @@ test "the state agrees with a plain list of cards and plays" (steps: List<Step>)
           .map(entry => "{entry.song.name} {entry.artist.name}")
     }
   }
+}
+
+// A card as a snapshot holds it, with whatever key that build gave it.
+data SavedCard { id: Name, artist: Text, title: Text, artist_key: ArtistKey }
+
+SavedCard is Bytes
+
+fn saved_card(id: Name, artist: Str, key: Str) -> Card {
+  saved = SavedCard { id, artist, title: "Title", artist_key: ArtistKey(key) }
+  bytes.try_decode<Card>(bytes.encode(saved)) else panic("it isn't a card")
+}
+
+test "cards and plays that were saved under two keys for one artist are kept apart in time" {
+  (first, second) = each((100, 70), (70, 100))
+  var state = State()
+  rows: List<SnapshotRow> = [
+    :command(:add_category("hits")),
+    :command(:add_card("hits", saved_card("a1", "AB\u{200b}BA", "ab\u{200b}ba"))),
+    :command(:set_station("wxyz", 60)),
+    :play("wxyz", ArtistKey("abba"), first),
+    :play("wxyz", ArtistKey("ab\u{200b}ba"), second),
+  ]
+  for row in rows { state.restore(row) }
+
+  expect state.run(:add_card("hits", card("a2", "ABBA"))) == "done"
+  expect state.run(:take_card("wxyz", "hits", 159)) == "refused"
+  expect state.run(:take_card("wxyz", "hits", 160)) == "a1"
+  expect state.run(:take_card("wxyz", "hits", 160)) == "refused"
 }
 
 test "there's room for exactly 1,000 stations and 1,000 categories" {

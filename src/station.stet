@@ -28,4 +28,7 @@ pub fn Station.can_air(self, artist: ArtistKey, now: Minute) -> Bool {
   now - last_play >= @separation
 }
 
-pub fn Station.record_play(edit self, artist: ArtistKey, now: Minute) { @last_plays[artist] = now }
+// A snapshot can have plays under two keys that are now one, so this keeps the later.
+pub fn Station.record_play(edit self, artist: ArtistKey, minute: Minute) {
+  @last_plays[artist] = max(minute, @last_plays.get(artist) else minute)
+}
