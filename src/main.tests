@@ -168,6 +168,16 @@ test "an invisible character doesn't let an artist repeat" {
   })
 }
 
+test "a Turkish name in capitals doesn't let its artist repeat" {
+  (usual, capitals) = each(("Barış Manço", "BARIŞ MANÇO"), ("Sibel Can", "SİBEL CAN"))
+  with_server(() => {
+    set_up(["CATEGORY hits", "ADD hits t1 {usual} | Bir", "ADD hits t2 {capitals} | İki"])
+    sign_on("wxyz", 60)
+    expect send("wxyz", "TAKE hits 0") == "CARD t1 {usual} | Bir"
+    expect send("wxyz", "TAKE hits 0") == "TIMEOUT"
+  })
+}
+
 test "a longer separation applies to earlier plays" {
   with_server(() => {
     set_up(["CATEGORY hits", "ADD hits a1 ABBA | Waterloo", "ADD hits b1 Blondie | Call Me"])
