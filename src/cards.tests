@@ -85,3 +85,12 @@ test "a key's key is itself, so a restart never parts a play from its cards" (
     expect key_of(Text(key)) == key
   }
 }
+
+test "no letter's case makes another artist, in any alphabet" {
+  for c in chars_with("Cased") {
+    name = "a{c}b {c}"
+    for other in [unicode.upper(name), unicode.lower(name), unicode.lower_simple(name)] {
+      expect key_of(other) == key_of(name)
+    }
+  }
+}
