@@ -17,7 +17,7 @@
 
 ## Other rules
 - A minute is a minute of the server's clock, so a play at 9:00:59 with a separation of 1 clears at 9:01:00. If the clock is set back, plays that now seem to be in the future keep their artists blocked, even with a separation of 0. Timeouts ignore changes to the clock.
-- Artists match if they differ only in case, in spacing, in invisible characters such as a soft hyphen, or in how an accent was typed. "Beyoncé", "Beyonce" and "Beyoncé feat. Jay-Z" are three artists.
+- Artists match if they differ only in case, in spacing, in invisible characters such as a soft hyphen, or in how an accent was typed. "Beyoncé", "Beyonce" and "Beyoncé feat. Jay-Z" are three artists. The Turkish ı and İ count as i, so "Sıla" and "Sila" are one, as they are in capitals.
 - A station's separation covers all categories and all of its connections, and a new one applies to its earlier plays too. So each artist's latest play is kept forever.
 - A station arrives when the server gets to its `TAKE`, which is after that connection's earlier requests have been answered.
 - The station at the front is served as soon as the minute comes, or within a second of a new card or a shorter separation. On an empty category it waits for a card.

@@ -46,7 +46,19 @@ pub fn key_of(artist: Str) -> ArtistKey {
     spaced.push_char(if c.is_space() { ' ' } else { c })
   }
 
-  ArtistKey(unicode.name_key(spaced.words().list().join(" ")))
+  ArtistKey(with_plain_i(unicode.name_key(spaced.words().list().join(" "))))
+}
+
+// I is the capital of both i and the Turkish ı, and İ is the Turkish capital of i. So all four have
+// to be one letter, where `name_key` keeps ı, and makes İ an i with a second dot.
+fn with_plain_i(key: Str) -> Text {
+  var plain = ""
+  for c in unicode.nfd(key).chars {
+    if c == '\u{307}' and plain.ends_with("i") { continue }
+    plain.push_char(if c == 'ı' { 'i' } else { c })
+  }
+
+  unicode.nfc(plain)
 }
 
 expect key_of("The  BEATLES ") == key_of("the\u{a0}beatles")
