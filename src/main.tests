@@ -411,6 +411,15 @@ test "stations that arrive during a slow save are served in the order they arriv
   })
 }
 
+test "a station's card doesn't wait for the requests that it sent after the TAKE" {
+  with_server(() => {
+    block_wxyz()
+    set_disk_fault(:slow(2s))
+    reply = write_bytes("kabc", "TAKE hits 3\n" + "MOVE a1 hits\n".repeat(10), 3s)
+    expect reply.bytes() == "CARD a1 ABBA | Waterloo\n"
+  })
+}
+
 test "a take that can't be saved changes nothing, and holds nobody up" {
   with_server(() => {
     set_up(["CATEGORY hits", "ADD hits a1 ABBA | Waterloo", "ADD hits b1 Blondie | Call Me"])
