@@ -25,6 +25,11 @@ pub const options: listener.Options = listener.Options {
 }
 
 pub fn handle_connection(edit connection: listener.Connection) fails listener.EndReason {
+  // Any request may wait, so none begins while the reply to an earlier one is held back.
+  claim before respond(_, _, _) {
+    after listener.Connection.send returned _ { listener.Connection.flush returned _ }
+  }
+
   var station: Name? = none
   loop {
     connection.mark_idle()  // A shutdown doesn't wait for a connection that is between requests.
