@@ -23,6 +23,7 @@
 - The station at the front is served as soon as the minute comes, or within a second of a new card or a shorter separation. On an empty category it waits for a card.
 - `TAKE` with 0 seconds never waits, so it gets `TIMEOUT` if anyone is ahead, even a station whose take is just being saved. A take that's already being saved when its time runs out still gets its card.
 - A waiting station that closes its connection, or just its sending side, leaves the line and gets no reply.
+- Each reply is sent as soon as it's ready, even if more requests have arrived. If a client sends several and disconnects without reading, the later ones may not be carried out.
 - A shutdown sends `ERR unavailable` to every station that's waiting. Places in line don't survive a restart.
 - A `STATION` that gets an `ERR` leaves the connection speaking for the station that it did before, if any.
 - When memory is short, `REMOVE` is the only change that's accepted, so takes get `ERR unavailable` too. `LIST` waits up to 30 seconds for memory, and then gets the same.

@@ -47,8 +47,6 @@ pub fn wait_for_card(
     }
   }
 
-  connection.flush()  // The replies to earlier requests mustn't wait for this one.
-
   // Nothing may wait between here and the line, or a later station could get in first.
   arrival = Clock.monotonic()
   turn = try lines.wait_for_turn(edit connection, category, timeout)

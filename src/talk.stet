@@ -48,6 +48,7 @@ pub fn handle_connection(edit connection: listener.Connection) fails listener.En
     }
 
     connection.send("{reply}\n")
+    connection.flush()
   }
 }
 

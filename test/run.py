@@ -83,7 +83,7 @@ def a_line_of_stations_is_served_in_order():
         director.expect("CATEGORY hits", "OK")
         director.expect("CATEGORY new", "OK")
 
-        # The server replies to STATION and joins the line with no wait between.
+        # A station joins the line as soon as its OK is sent, before the next one's STATION is saved.
         stations = [Client() for _ in range(1_000)]
         for i, station in enumerate(stations):
             station.expect(f"STATION s{i} 60\nTAKE hits", "OK")
