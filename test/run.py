@@ -49,7 +49,9 @@ class Client:
 
     def rotation(self, category):
         self.send(f"LIST {category}")
-        count = int(self.receive().removeprefix("OK "))
+        reply = self.receive()
+        assert reply.startswith("OK "), f"LIST {category} got {reply}"
+        count = int(reply.removeprefix("OK "))
         return [self.receive().split()[0] for _ in range(count)]
 
 
@@ -159,6 +161,8 @@ def cards_can_be_removed_when_memory_is_short():
         director = Client()
         for category in range(10):
             director.expect(f"CATEGORY c{category}", "OK")
+        director.expect("CATEGORY small", "OK")
+        director.expect("ADD small a1 ABBA | Waterloo", "OK")
 
         loaders = [Client() for _ in range(50)]
         added = []
@@ -172,7 +176,10 @@ def cards_can_be_removed_when_memory_is_short():
         assert set(replies) - {"OK"} == {"ERR unavailable"}
         director.expect(f"REMOVE {added.pop()}", "OK")
 
-        # A listing waits 30 seconds for memory, unless its client has stopped sending.
+        # It takes a listing to find out what can be removed.
+        assert director.rotation("small") == ["a1"]
+
+        # A large listing waits 30 seconds for memory, unless its client has stopped sending.
         director.send("LIST c0")
         director.socket.shutdown(socket.SHUT_WR)
         assert director.receive() == "ERR unavailable"
