@@ -161,8 +161,14 @@ def cards_can_be_removed_when_memory_is_short():
         director = Client()
         for category in range(10):
             director.expect(f"CATEGORY c{category}", "OK")
-        director.expect("CATEGORY small", "OK")
-        director.expect("ADD small a1 ABBA | Waterloo", "OK")
+        small = {
+            f"small{size}": [f"s{size}-{i}" for i in range(size)]
+            for size in [0, 1, 10, 32, 33, 100, 1_000]
+        }
+        for category, cards in small.items():
+            director.expect(f"CATEGORY {category}", "OK")
+            for card in cards:
+                director.expect(f"ADD {category} {card} {label} | {label}", "OK")
 
         loaders = [Client() for _ in range(50)]
         added = []
@@ -177,7 +183,9 @@ def cards_can_be_removed_when_memory_is_short():
         director.expect(f"REMOVE {added.pop()}", "OK")
 
         # It takes a listing to find out what can be removed.
-        assert director.rotation("small") == ["a1"]
+        for category, cards in small.items():
+            assert director.rotation(category) == cards
+        director.expect("LIST missing", "ERR no_such_category")
 
         # A large listing waits 30 seconds for memory, unless its client has stopped sending.
         director.send("LIST c0")
