@@ -38,7 +38,7 @@ pub fn serve(host: net.Host, port: net.Port, folder: Path) {
     State.new,
     state_machine.Config<Command> { may_grow: state.may_grow },
     execute: State.execute,
-    look_up: State.rotation,
+    look_up: State.look_up,
     serve: () => listen(host, port),
     precheck: State.precheck,
   )

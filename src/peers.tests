@@ -9,7 +9,7 @@ import server/fakes { FakeSignal }
 import server/state_machine
 import ./lines { Lines, Turns }
 import ./main
-import ./state { Engine }
+import ./state { Engine, Query }
 
 const port = 8090
 const first_arrival_ms = 1_000  // By then, the categories are filled and the stations signed on.
@@ -113,12 +113,15 @@ fn audit_cards() {
 
 // Returns none if the run ended meanwhile.
 fn ids_in_all_categories() -> List<Text>? {
-  replies = state_machine.call_all(Engine, [:look_up("hits"), :look_up("gold")])
+  replies = state_machine.call_all(Engine, [
+    :look_up(Query { category: "hits", max_cards: 100 }),
+    :look_up(Query { category: "gold", max_cards: 100 }),
+  ])
   if tasks.is_canceled() { return none }
 
   var ids = List<Text>()
   for reply in replies {
-    :looked_up(some(rotation)) = reply else panic("a category couldn't be read")
+    :looked_up(:cards(rotation)) = reply else panic("a category couldn't be read")
     for card in rotation { ids.push(card.id) }
   }
 

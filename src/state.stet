@@ -32,9 +32,12 @@ pub type Command =
 
 pub Command is Bytes
 
-// A take answers with its card, and any other command with none. The only query names a category,
-// and returns its cards if it exists.
-pub shared port Engine = state_machine.Machine<State, Command, Name, Card?, Refusal, List<Card>?>
+// Asks for a copy of a category's cards, if there are no more than the caller has memory for.
+pub data Query { category: Name, max_cards: Size }
+pub type Listing = cards(List<Card>) | too_many(count: Size) | no_such_category
+
+// A take answers with its card, and any other command with none.
+pub shared port Engine = state_machine.Machine<State, Command, Query, Card?, Refusal, Listing>
 
 // The spec's rule, which is kept apart from `Station.can_air` so that each checks the other.
 spec fn played_too_recently(station: Station, card: Card, now: Int) -> Bool {
@@ -204,7 +207,10 @@ pub fn State.precheck(self, command: Command) fails Refusal {
   if command is :take_card(station, category, now) { _ = @next_position(station, category, now) }
 }
 
-pub fn State.rotation(self, category: Name) -> List<Card>? { @catalog.rotations.get(category) }
+pub fn State.look_up(self, query: Query) -> Listing {
+  rotation = @catalog.rotations.get(query.category) else return :no_such_category
+  if rotation.size > query.max_cards { :too_many(rotation.size) } else { :cards(rotation) }
+}
 
 fn State.set_station(edit self, name: Name, separation: Separation) {
   if edit @stations.get(name) is some(station) { return station.set_separation(separation) }

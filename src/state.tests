@@ -103,7 +103,8 @@ test "the state agrees with a plain list of cards and plays" (steps: List<Step>)
     expect state.step(step, now) == model.step(step, now)
 
     for place in Place.all {
-      rotation = state.rotation(name(place.name)) else panic("the category is gone")
+      query = Query { category: name(place.name), max_cards: Song.all.size }
+      :cards(rotation) = state.look_up(query) else panic("the category can't be listed")
       expect rotation.map(each => "{each.id} {each.artist}")
         == model.entries
           .filter(entry => entry.place == place)

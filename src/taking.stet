@@ -5,7 +5,7 @@ import server/state_machine
 import ./cards { Card, Name }
 import ./lines { Lines, Turn }
 import ./refusal { Refusal }
-import ./state { Command, Engine, State }
+import ./state { Command, Engine, Query, State }
 import ./station { minute_of }
 
 // How often the station that has the turn tries again. That covers everything that can end its
@@ -76,7 +76,7 @@ fn try_to_take(turn: Turn, station: Name) -> Card? {
   // It asks once, and never drops a card that the engine gave.
   claim state_machine.execute.calls.size <= 1
   claim if succeeds {
-    last state_machine.execute<State, Command, Name, Card?> returned result
+    last state_machine.execute<State, Command, Query, Card?> returned result
       or (result is none and state_machine.execute never returned _)
   }
 

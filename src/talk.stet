@@ -4,17 +4,20 @@ import error
 import net
 import server/listener
 import server/state_machine
-import ./cards { Name }
+import ./cards { Card, Name }
 import ./catalog
 import ./protocol { Request, format_card }
 import ./refusal { Refusal }
-import ./state { Command, Engine, State }
+import ./state { Command, Engine, Query, State }
 import ./taking
 
 const max_line_size = 1_024
 
-// Enough for a copy of the largest category, and for the reply that's made from it.
-const listing_memory = catalog.max_cards_in_category * 2_048
+// Enough for a copy of the largest card, and for its line in a listing.
+const memory_per_listed_card = 2_048
+
+// The listener needs no reservation for up to 64 KB.
+const max_cards_unreserved = (64 << 10) / memory_per_listed_card
 
 pub const options: listener.Options = listener.Options {
   idle_timeout: 24h,  // A station stays connected between songs, and through a talk show.
@@ -104,17 +107,32 @@ fn respond(edit connection: listener.Connection, edit station: Name?, request: R
       _ = state_machine.execute(Engine, command)
       "OK"
     }
-    :list(category) => {
-      connection.reserve_memory(listing_memory) catch :full { return "ERR unavailable" }
-      listing(category)
+    :list(category) => list(edit connection, category)
+  }
+}
+
+// Reserves memory by the category's size, so that a small one can still be listed when memory is
+// short.
+fn list(edit connection: listener.Connection, category: Name) -> Text {
+  var max_cards: Size = max_cards_unreserved
+  loop {
+    match state_machine.look_up(Engine, Query { category, max_cards }) {
+      :cards(cards) => return format_listing(cards)
+      :no_such_category => fail Refusal.no_such_category
+      :too_many(count) => {
+        // The margin is for cards that are added before the next try.
+        max_cards = min(count + count / 4, catalog.max_cards_in_category)
+        connection.reserve_memory(max_cards * memory_per_listed_card) catch :full {
+          return "ERR unavailable"
+        }
+      }
     }
   }
 }
 
-fn listing(category: Name) -> Text {
-  rotation = state_machine.look_up(Engine, category) else fail Refusal.no_such_category
-  var reply = "OK {rotation.size}"
-  for card in rotation { reply.add("\n{format_card(card)}") }
+fn format_listing(cards: [Card]) -> Text {
+  var reply = "OK {cards.size}"
+  for card in cards { reply.add("\n{format_card(card)}") }
   reply
 }
 

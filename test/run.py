@@ -155,15 +155,30 @@ def the_largest_catalog_works():
         client.expect("TAKE c9 0", "TIMEOUT")
 
 
+def a_category_is_listed_whole_while_it_grows():
+    with Server("growing"):
+        director, reader = Client(), Client()
+        director.expect("CATEGORY hits", "OK")
+        cards = [f"c{i}" for i in range(2_000)]
+        director.send("\n".join(f"ADD hits {card} ABBA | SOS" for card in cards))
+        for confirmed in range(1, len(cards) + 1):
+            assert director.receive() == "OK"
+            if confirmed % 20 == 0:
+                listed = reader.rotation("hits")
+                assert len(listed) >= confirmed and listed == cards[: len(listed)]
+
+
 def cards_can_be_removed_when_memory_is_short():
     label = "x" * 200
     with Server("memory", STET_MEMORY="64M") as server:
         director = Client()
         for category in range(10):
             director.expect(f"CATEGORY c{category}", "OK")
+
+        # Growth stops at 70% of the limit and reservations at 75%, which leaves about 2 MB here.
         small = {
             f"small{size}": [f"s{size}-{i}" for i in range(size)]
-            for size in [0, 1, 10, 32, 33, 100, 1_000]
+            for size in [0, 1, 10, 32, 33, 100, 500]
         }
         for category, cards in small.items():
             director.expect(f"CATEGORY {category}", "OK")
@@ -182,7 +197,9 @@ def cards_can_be_removed_when_memory_is_short():
         assert set(replies) - {"OK"} == {"ERR unavailable"}
         director.expect(f"REMOVE {added.pop()}", "OK")
 
-        # It takes a listing to find out what can be removed.
+        # It takes a listing to find out what can be removed. The loaders hold half of that 2 MB.
+        for loader in loaders:
+            loader.socket.shutdown(socket.SHUT_RDWR)
         for category, cards in small.items():
             assert director.rotation(category) == cards
         director.expect("LIST missing", "ERR no_such_category")
@@ -206,4 +223,5 @@ confirmed_changes_survive_a_kill()
 the_data_is_private_and_a_port_in_use_is_an_error()
 a_line_of_stations_is_served_in_order()
 the_largest_catalog_works()
+a_category_is_listed_whole_while_it_grows()
 cards_can_be_removed_when_memory_is_short()
