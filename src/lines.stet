@@ -33,6 +33,12 @@ pub fn wait_for_turn(
   category: Name,
   timeout: Duration,
 ) -> Turn? {
+  // It queues where `begin_turn` looks for stations that are ahead, and for the time that it's
+  // given.
+  claim before waiters.wait_in_queue(_, keys, patience) {
+    keys.size == 1 and keys[0] == category.bytes and patience == timeout
+  }
+
   claim before Lines.begin_turn(asked, _) { asked == category }
   claim if succeeds and result is some(turn) {
     any Lines.begin_turn returned some(given) { given.category == turn.category }

@@ -80,13 +80,20 @@ fn try_to_take(turn: Turn, station: Name) -> Card? {
       or (result is none and state_machine.execute never returned _)
   }
 
-  now = minute_of(Clock.now())
-  state_machine.execute(
-    Engine,
-    :take_card(station, turn.category, now),
-  ) catch Refusal(:nothing_can_air) {
-    none
+  // A take that failed in another way may have been saved, so it mustn't be tried again.
+  claim if succeeds {
+    every execute failed failure { failure is Refusal(:nothing_can_air) }
   }
+
+  now = minute_of(Clock.now())
+  execute(:take_card(station, turn.category, now)) catch Refusal(:nothing_can_air) { none }
+}
+
+// A claim can't read a generic function's failure, so it reads this one's.
+fn execute(command: Command) -> Card? {
+  claim succeeds == (state_machine.execute returned _)
+
+  state_machine.execute(Engine, command)
 }
 
 // Tries are on the clock's whole seconds, so that one comes just as each minute begins.

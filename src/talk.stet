@@ -79,7 +79,10 @@ fn respond(edit connection: listener.Connection, edit station: Name?, request: R
   }
 
   // A change is confirmed only once the engine has saved it, and a card that's taken is reported.
-  claim if succeeds and request is :station(_, _) | :change(_) { state_machine.execute returned _ }
+  claim if request is :station(_, _) | :change(_) {
+    succeeds == (state_machine.execute returned _) and (fails or result == "OK")
+  }
+
   claim every taking.wait_for_card returned taken {
     succeeds
       and if taken is some(card) {
