@@ -150,7 +150,7 @@ test "an artist can't repeat under another spelling, but a different name can ai
       "ADD hits c5 Céline Dion & Bee Gees | Immortality",
     ])
     sign_on("wxyz", 60)
-    for id in ["c1", "c4", "c5"] { expect send("wxyz", "TAKE hits 0").starts_with("CARD {id} ") }
+    for id in ["c1", "c5"] { expect send("wxyz", "TAKE hits 0").starts_with("CARD {id} ") }
     expect send("wxyz", "TAKE hits 0") == "TIMEOUT"
   })
 }
@@ -175,6 +175,71 @@ test "a Turkish name in capitals doesn't let its artist repeat" {
     sign_on("wxyz", 60)
     expect send("wxyz", "TAKE hits 0") == "CARD t1 {usual} | Bir"
     expect send("wxyz", "TAKE hits 0") == "TIMEOUT"
+  })
+}
+
+test "a curly apostrophe doesn't let an artist repeat, and cards keep their spelling" {
+  with_server(() => {
+    g1 = "g1 Guns N' Roses | Patience"
+    g2 = "g2 Guns N’ Roses | Paradise City"
+    b1 = "b1 Blondie | Call Me"
+    set_up(["CATEGORY hits", "ADD hits {g1}", "ADD hits {g2}", "ADD hits {b1}"])
+    sign_on("wxyz", 60)
+    for reply in ["CARD {g1}", "CARD {b1}", "TIMEOUT"] {
+      expect send("wxyz", "TAKE hits 0") == reply
+    }
+
+    expect send("wxyz", "LIST hits") == "OK 3\n{g2}\n{g1}\n{b1}"
+
+    sign_on("kabc", 60)
+    for card in [g2, b1] { expect send("kabc", "TAKE hits 0") == "CARD {card}" }
+  })
+}
+
+// A new station takes from a new category, which has a card by each artist. Returns the reply to
+// its second take.
+fn second_take(name: Str, first: Str, second: Str) -> Text {
+  set_up(["CATEGORY {name}"])
+  set_up(["ADD {name} {name}.1 {first} | One", "ADD {name} {name}.2 {second} | Two"])
+  sign_on(name, 60)
+  expect send(name, "TAKE {name} 0") == "CARD {name}.1 {first} | One"
+  send(name, "TAKE {name} 0")
+}
+
+test "punctuation, accents and width don't let an artist repeat" {
+  pairs: List<(Text, Text)> = [
+    ("Jay-Z", "JayZ"),
+    ("Jay-Z", "Jay Z"),
+    ("R.E.M.", "rem"),
+    ("AC/DC", "AC / DC"),
+    ("blink-182", "Blink–182"),
+    ("Florence + the Machine", "Florence & The Machine"),
+    ("Mötley Crüe", "MOTLEY CRUE"),
+    ("Beyoncé", "Beyonce"),
+    ("ABBA", "ＡＢＢＡ"),
+    ("ガガ", "ｶﾞｶﾞ"),
+    ("!!!", "！ ！ ！"),
+  ]
+  with_server(() => {
+    for i, (a, b) in pairs {
+      expect second_take("forward{i}", a, b) == "TIMEOUT"
+      expect second_take("backward{i}", b, a) == "TIMEOUT"
+    }
+  })
+}
+
+test "names that only look or sound alike are different artists" {
+  pairs: List<(Text, Text)> = [
+    ("The Beatles", "Beatles"),
+    ("P!nk", "Pink"),
+    ("MØ", "MO"),
+    ("Maroon 5", "Maroon 6"),
+    ("ガガ", "カカ"),
+    ("राम", "रोम"),
+    ("!!!", "???"),
+  ]
+  with_server(() => {
+    for i, (a, b) in pairs { expect second_take("p{i}", a, b) == "CARD p{i}.2 {b} | Two" }
   })
 }
 

@@ -141,6 +141,22 @@ test "cards and plays that were saved under two keys for one artist are kept apa
   expect state.run(:take_card("wxyz", "hits", 160)) == "refused"
 }
 
+test "plays that were saved under two punctuations of one artist count from the latest" {
+  var state = State()
+  rows: List<SnapshotRow> = [
+    :command(:add_category("hits")),
+    :command(:add_card("hits", saved_card("j1", "Jay-Z", "jay-z"))),
+    :command(:add_card("hits", saved_card("j2", "JAYZ", "jayz"))),
+    :command(:set_station("wxyz", 60)),
+    :play("wxyz", ArtistKey("jay-z"), 9 * 60),
+    :play("wxyz", ArtistKey("jayz"), 9 * 60 + 30),
+  ]
+  for row in rows { state.restore(row) }
+
+  expect state.run(:take_card("wxyz", "hits", 10 * 60 + 29)) == "refused"
+  expect state.run(:take_card("wxyz", "hits", 10 * 60 + 30)) == "j1"
+}
+
 test "there's room for exactly 1,000 stations and 1,000 categories" {
   var state = State()
   for i in 0..=1_000 {
