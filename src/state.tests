@@ -8,9 +8,16 @@ type Artist = abba | cher
 type Song = s1 | s2 | s3 | s4
 type Minutes = Int where 0 <= it <= 4
 
+table Spelling  | text: Str  | artist: Artist {
+  abba          | "ABBA"     | :abba
+  abba_dotted   | "A.B.B.A." | :abba
+  cher          | "Cher"     | :cher
+  cher_accented | "Ｃhér!"   | :cher
+}
+
 type Step =
   | separate(Caller, Minutes)
-  | add(Place, Song, Artist)
+  | add(Place, Song, Spelling)
   | move(Song, Place)
   | remove(Song)
   | draw(Caller, Place)
@@ -18,7 +25,7 @@ type Step =
   | set_clock_back
   | restart
 
-data Entry { song: Song, artist: Artist, place: Place }
+data Entry { song: Song, spelling: Spelling, place: Place }
 data Play { caller: Caller, artist: Artist, minute: Int }
 
 // All the cards are in one list, and every play is kept.
@@ -28,9 +35,9 @@ type Model { entries: List<Entry> = [], plays: List<Play> = [], separations: [In
 fn Model.step(edit self, step: Step, now: Int) -> Text {
   match step {
     :separate(caller, minutes) => @separations[Int(caller)] = minutes
-    :add(place, song, artist) => {
+    :add(place, song, spelling) => {
       if @entries.any(entry => entry.song == song) { return "refused" }
-      @entries.push(Entry { song, artist, place })
+      @entries.push(Entry { song, spelling, place })
     }
     :move(song, place) => {
       at = @entries.find_where(entry => entry.song == song) else return "refused"
@@ -46,11 +53,11 @@ fn Model.step(edit self, step: Step, now: Int) -> Text {
         play => play.caller == caller and now - play.minute < @separations[Int(caller)]
       )
       at = @entries.find_where(
-        entry => entry.place == place and recent.all(play => play.artist != entry.artist)
+        entry => entry.place == place and recent.all(play => play.artist != entry.spelling.artist)
       ) else return "refused"
       entry = @entries.remove(at)
       @entries.push(entry)
-      @plays.push(Play { caller, artist: entry.artist, minute: now })
+      @plays.push(Play { caller, artist: entry.spelling.artist, minute: now })
       return entry.song.name
     }
     :pass(_) | :set_clock_back | :restart => {}
@@ -73,7 +80,7 @@ fn State.run(edit self, command: Command) -> Text {
 fn State.step(edit self, step: Step, now: Minute) -> Text {
   match step {
     :separate(caller, minutes) => @run(:set_station(name(caller.name), minutes))
-    :add(place, song, artist) => @run(:add_card(name(place.name), card(song.name, artist.name)))
+    :add(place, song, spelling) => @run(:add_card(name(place.name), card(song.name, spelling.text)))
     :move(song, place) => @run(:move_card(name(song.name), name(place.name)))
     :remove(song) => @run(:remove_card(name(song.name)))
     :draw(caller, place) => @run(:take_card(name(caller.name), name(place.name), now))
@@ -95,7 +102,11 @@ test "the state agrees with a plain list of cards and plays" (steps: List<Step>)
     expect state.run(:set_station(name(caller.name), 2)) == "done"
   }
 
-  stock: List<Step> = [:add(:hits, :s1, :abba), :add(:hits, :s2, :cher), :add(:gold, :s3, :abba)]
+  stock: List<Step> = [
+    :add(:hits, :s1, :abba),
+    :add(:hits, :s2, :cher),
+    :add(:gold, :s3, :abba_dotted),
+  ]
   for step in stock + steps {
     if step is :pass(minutes) { now += minutes }
     if step is :set_clock_back { now -= 3 }
@@ -108,7 +119,7 @@ test "the state agrees with a plain list of cards and plays" (steps: List<Step>)
       expect rotation.map(each => "{each.id} {each.artist}")
         == model.entries
           .filter(entry => entry.place == place)
-          .map(entry => "{entry.song.name} {entry.artist.name}")
+          .map(entry => "{entry.song.name} {entry.spelling.text}")
     }
   }
 }
