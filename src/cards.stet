@@ -37,30 +37,48 @@ pub fn Card.new(id: Name, artist: Label, title: Label) -> Card {
   Card { id, artist, title, artist_key: key_of(artist) }
 }
 
-// A difference in case, in spacing, in invisible characters or in how an accent was typed mustn't
-// let an artist repeat. A key's own key has to be itself, since saved keys come through here again.
+// Two artists are one if they have the same letters and digits, by the rule in README.md. Saved
+// keys come through here again, so a name's key from this build or an earlier one has to give the
+// same key as the name does.
 pub fn key_of(artist: Str) -> ArtistKey {
-  var spaced = ""
-  for c in artist.chars {
-    if unicode.is_default_ignorable(c) { continue }
-    spaced.push_char(if c.is_space() { ' ' } else { c })
+  plain = plain_form(artist)
+  symbols_count = not plain.chars.any(c => is_letter_or_digit(c))
+
+  var key = ""
+  for c in plain.chars {
+    if c.is_space() or is_accent(c) { continue }
+    if symbols_count or is_letter_or_digit(c) or is_mark(c) { key.push_char(c) }
   }
 
-  ArtistKey(with_plain_i(unicode.name_key(spaced.words().list().join(" "))))
+  ArtistKey(unicode.nfc(key))  // Marks that have come together are put in order.
 }
 
-// I is the capital of both i and the Turkish ı, and İ is the Turkish capital of i. So all four have
-// to be one letter, where `name_key` keeps ı, and makes İ an i with a second dot.
-fn with_plain_i(key: Str) -> Text {
-  var plain = ""
-  for c in unicode.nfd(key).chars {
-    if c == '\u{307}' and plain.ends_with("i") { continue }
-    plain.push_char(if c == 'ı' { 'i' } else { c })
+// The name with no case, invisible characters or compatibility forms, and with its marks apart from
+// their letters.
+fn plain_form(name: Str) -> Text {
+  var visible = ""
+  for c in name.chars {
+    if not unicode.is_default_ignorable(c) { visible.push_char(c) }
   }
 
-  unicode.nfc(plain)
+  // Case is folded twice, as in Unicode's compatibility caseless match, since ℡ becomes TEL.
+  folded = unicode.fold_full(unicode.nfkd(unicode.name_key(visible)))
+
+  // I is the capital of both i and the Turkish ı, so they have to be one letter.
+  unicode.nfd(folded).replace("ı", "i")
 }
+
+fn is_letter_or_digit(c: Char) -> Bool {
+  unicode.is_letter(c) or unicode.category(c) is :decimal_number | :letter_number | :other_number
+}
+
+fn is_mark(c: Char) -> Bool {
+  unicode.category(c) is :nonspacing_mark | :spacing_mark | :enclosing_mark
+}
+
+fn is_accent(c: Char) -> Bool { c is '\u{300}'..='\u{36f}' }
 
 expect key_of("The  BEATLES ") == key_of("the\u{a0}beatles")
 expect key_of("BEYONCÉ") == key_of("Beyonce\u{301}")
+expect key_of("R.E.M.") == key_of("ｒｅｍ")
 expect key_of("The Who") != key_of("The Guess Who")
