@@ -37,6 +37,8 @@ pub fn Card.new(id: Name, artist: Label, title: Label) -> Card {
   Card { id, artist, title, artist_key: key_of(artist) }
 }
 
+pub fn format_card(card: Card) -> Text { "{card.id} {card.artist} | {card.title}" }
+
 // Two artists are one if they have the same letters and digits, by the rule in README.md. Saved
 // keys come through here again, so a name's key from this build or an earlier one has to give the
 // same key as the name does.

@@ -121,8 +121,8 @@ fn ids_in_all_categories() -> List<Text>? {
 
   var ids = List<Text>()
   for reply in replies {
-    :looked_up(:cards(rotation)) = reply else panic("a category couldn't be read")
-    for card in rotation { ids.push(card.id) }
+    :looked_up(:lines(listed)) = reply else panic("a category couldn't be read")
+    for line in listed { ids.push(line.cut(' ').0) }
   }
 
   ids.sorted()

@@ -1,4 +1,4 @@
-// Reads requests, and writes cards. README.md lists the commands.
+// Reads requests. README.md lists the commands.
 import unicode
 import ./cards { Card, Label, Name }
 import ./refusal { Refusal }
@@ -46,8 +46,6 @@ pub fn parse(line: [u8]) -> Request {
     else => fail Refusal.unknown_command
   }
 }
-
-pub fn format_card(card: Card) -> Text { "{card.id} {card.artist} | {card.title}" }
 
 // The first `|` ends the artist, so only a title can have one.
 fn parse_card(text: Str) -> Card {

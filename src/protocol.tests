@@ -1,6 +1,6 @@
 fn added_card(line: Str) -> Text {
   :change(:add_card(_, card)) = parse(line) else panic("it isn't an ADD")
-  format_card(card)
+  cards.format_card(card)
 }
 
 test added_card {

@@ -2,7 +2,7 @@
 // nothing here may use a port, and a take carries its own time.
 import bytes { Bytes }
 import server/state_machine
-import ./cards { ArtistKey, Card, Name, key_of }
+import ./cards { ArtistKey, Card, Name, format_card, key_of }
 import ./catalog { Catalog }
 import ./refusal { Refusal }
 import ./station { Minute, Separation, Station }
@@ -32,9 +32,10 @@ pub type Command =
 
 pub Command is Bytes
 
-// Asks for a copy of a category's cards, if there are no more than the caller has memory for.
+// Asks for a line for each of a category's cards, if there are no more than the caller has memory
+// for. The cards aren't copied, since a key can be ten times as long as its artist.
 pub data Query { category: Name, max_cards: Size }
-pub type Listing = cards(List<Card>) | too_many(count: Size) | no_such_category
+pub type Listing = lines(List<Text>) | too_many(count: Size) | no_such_category
 
 // A take answers with its card, and any other command with none.
 pub shared port Engine = state_machine.Machine<State, Command, Query, Card?, Refusal, Listing>
@@ -209,7 +210,8 @@ pub fn State.precheck(self, command: Command) fails Refusal {
 
 pub fn State.look_up(self, query: Query) -> Listing {
   rotation = @catalog.rotations.get(query.category) else return :no_such_category
-  if rotation.size > query.max_cards { :too_many(rotation.size) } else { :cards(rotation) }
+  if rotation.size > query.max_cards { return :too_many(rotation.size) }
+  :lines(rotation.map(card => format_card(card)))
 }
 
 fn State.set_station(edit self, name: Name, separation: Separation) {

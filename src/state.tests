@@ -115,11 +115,10 @@ test "the state agrees with a plain list of cards and plays" (steps: List<Step>)
 
     for place in Place.all {
       query = Query { category: name(place.name), max_cards: Song.all.size }
-      :cards(rotation) = state.look_up(query) else panic("the category can't be listed")
-      expect rotation.map(each => "{each.id} {each.artist}")
-        == model.entries
-          .filter(entry => entry.place == place)
-          .map(entry => "{entry.song.name} {entry.spelling.text}")
+      :lines(lines) = state.look_up(query) else panic("the category can't be listed")
+      expect lines == model.entries
+        .filter(entry => entry.place == place)
+        .map(entry => "{entry.song.name} {entry.spelling.text} | Title")
     }
   }
 }

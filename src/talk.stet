@@ -4,16 +4,16 @@ import error
 import net
 import server/listener
 import server/state_machine
-import ./cards { Card, Name }
+import ./cards { Name, format_card }
 import ./catalog
-import ./protocol { Request, format_card }
+import ./protocol { Request }
 import ./refusal { Refusal }
 import ./state { Command, Engine, Query, State }
 import ./taking
 
 const max_line_size = 1_024
 
-// Enough for a copy of the largest card, and for its line in a listing.
+// Enough for the largest card's line, and for its copy in the reply.
 const memory_per_listed_card = 2_048
 
 // The listener needs no reservation for up to 64 KB.
@@ -120,7 +120,7 @@ fn list(edit connection: listener.Connection, category: Name) -> Text {
   var max_cards: Size = max_cards_unreserved
   loop {
     match state_machine.look_up(Engine, Query { category, max_cards }) {
-      :cards(cards) => return format_listing(cards)
+      :lines(lines) => return format_listing(lines)
       :no_such_category => fail Refusal.no_such_category
       :too_many(count) => {
         // The margin is for cards that are added before the next try.
@@ -133,9 +133,9 @@ fn list(edit connection: listener.Connection, category: Name) -> Text {
   }
 }
 
-fn format_listing(cards: [Card]) -> Text {
-  var reply = "OK {cards.size}"
-  for card in cards { reply.add("\n{format_card(card)}") }
+fn format_listing(lines: [Text]) -> Text {
+  var reply = "OK {lines.size}"
+  for line in lines { reply.add("\n{line}") }
   reply
 }
 

@@ -120,7 +120,8 @@ def card_id(number):
 
 
 def the_largest_catalog_works():
-    artist, title = "a" * 200, "t" * 200
+    # U+FDFA stands for 18 characters, so this artist has the longest key.
+    artist, title = "\ufdfa" * 66 + "aa", "t" * 200
     with Server("largest") as server:
         director = Client()
         for category in range(11):
