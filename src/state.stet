@@ -279,6 +279,19 @@ pub State is state_machine.InRows {
 
   // The keys are made again, since the build that saved them may have told more spellings apart.
   fn restore(edit self, row: SnapshotRow) {
+    // **New builds.** A saved play counts under this build's key, and a saved card gets that key.
+    claim if row is :play(name, artist, minute) {
+      @stations[name].last_plays.get(key_of(Text(artist))) is some(latest) and latest >= minute
+    }
+
+    claim if row is :command(:add_card(category, saved)) {
+      @catalog.rotations[category].last() is some(card)
+        and card.id == saved.id
+        and card.artist == saved.artist
+        and card.title == saved.title
+        and card.artist_key == key_of(saved.artist)
+    }
+
     match row {
       :command(saved) => {
         command: Command = if saved is :add_card(category, card) {
