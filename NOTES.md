@@ -1,24 +1,23 @@
 # Notes
 
 ## Open questions about the spec
-- **May a station be passed while nothing clears for it?** The spec says that stations get cards in the order they arrived, so no: a station that can't be served yet holds up everyone behind it on that category, until it's served, gives up or disconnects. Letting others pass would shorten their waits, but would break that sentence.
-- **Who may connect?** The spec has no sign-in, so anyone who can reach the port may speak for any station and change any category. Listen on a network that only the group can reach.
-- **Where do cards and separation times come from?** The spec doesn't say. Cards are managed over the same protocol, and each station states its own separation when it connects.
-- **When is a card played?** Stations don't report what they air, so a card counts as played in the minute when it's taken, even if the reply never arrives.
-- **How long may a station that has vanished keep its place?** The server only knows that a station has left once the close reaches it, or TCP's keepalive probes go unanswered. That took about 3 minutes for a station that lost its network, and about 7 for a close that was stuck behind a megabyte of later requests. Until then the station holds up its line, and can be given a card, which falls short of rule 5. Ending it sooner would take a heartbeat, quicker probes that also drop stations in a short outage, or a limit on what a waiting station may send.
-- **Is there a longest separation?** There's none, so each artist's latest play on each station is kept forever, and no request frees it. If plays alone fill the memory, takes are refused until the server is given more: 32 MB held about 78,000 plays of the longest names. With a longest separation, older plays could be dropped.
-- **Must a timeout be on time when the disk is slow?** The station at the front waits for any save that's under way, even someone else's, so its `TIMEOUT` is late by that long. If that save fails, it can get `ERR unconfirmed` though it took nothing. The alternative is to give up on time, and answer `ERR unconfirmed` whenever the disk is that slow.
+None.
 
 ## Rules that must always hold
 1. My station is never given an artist that it played less than its separation time ago, under any spelling that README.md's rule counts as that artist. Exactly that many minutes is enough.
-2. Nobody who arrives after me on a category gets a card from it while I'm still waiting.
+2. Nobody who arrives after me on a category gets a card from it while I'm still waiting, even while nothing clears for me.
 3. I get the first card in the rotation that can air. It then goes to the back, and the category's other cards stay as they were.
 4. Every card is in exactly one category, once.
-5. If I'm refused, I've taken nothing, and once I've given up or left, I hold nobody up.
+5. If I'm refused, I've taken nothing, and once I've given up or left, I hold nobody up. I've left once the server sees my close, or finds my connection dead.
 6. What the server has confirmed survives a crash, so a restart never lets an artist repeat early.
 7. Spellings that are one artist stay one in later builds, and changing to a new build never lets an artist repeat early.
 
 ## Other rules
+- There's no sign-in, so anyone who can reach the port may speak for any station and change any category. Cards and separations are set over the protocol.
+- A card counts as played in the minute when it's taken, even if the reply never arrives.
+- There's no longest separation, so each artist's latest play on each station is kept for good.
+- There's no heartbeat, so a station that has vanished keeps its place until its timeout, or until it has left as rule 5 says.
+- The station at the front waits for any save that's under way, even someone else's. So a slow disk may make its `TIMEOUT` late, and a failing one may turn that into `ERR unconfirmed`, though it took nothing.
 - A minute is a minute of the server's clock, so a play at 9:00:59 with a separation of 1 clears at 9:01:00. If the clock is set back, plays that now seem to be in the future keep their artists blocked, even with a separation of 0. Timeouts ignore changes to the clock.
 - Letters, digits and marks are Unicode's, with any numeral as a digit. So the apostrophe-like letters ʼ (U+02BC) and ʻ (U+02BB) count. A private-use or unassigned character is treated as a symbol.
 - A symbol that's a compatibility form of letters counts as those letters. So "№ 1" is "No. 1", and "ABBA™" is "ABBA TM" and not "ABBA".
