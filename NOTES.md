@@ -9,27 +9,31 @@ None.
 3. I get the first card in the rotation that can air. It then goes to the back, and the category's other cards stay as they were.
 4. Every card is in exactly one category, once.
 5. If I'm refused, I've taken nothing, and once I've given up or left, I hold nobody up. I've left once the server sees my close, or finds my connection dead.
-6. What the server has confirmed survives a crash, so a restart never lets an artist repeat early.
-7. Spellings that are one artist stay one in later builds, and changing to a new build never lets an artist repeat early.
+6. What the server has confirmed survives a crash, so a restart never lets an artist or a song repeat early.
+7. Spellings that are one artist or one song stay one in later builds, and changing to a new build never lets an artist repeat early. Nor a song, if its play was saved with a title.
+8. My station is never given a song that it played less than its rest for that category ago, under any card name, from any category, or after a restart. Exactly that many minutes is enough.
+9. `DUE` shows `0 0` for exactly the cards that can air on my station.
+10. A rest never lets an artist repeat early, or lets anyone pass me in line.
 
 ## Other rules
-- There's no sign-in, so anyone who can reach the port may speak for any station and change any category. Cards and separations are set over the protocol.
+- There's no sign-in, so anyone who can reach the port may speak for any station and change any category. Cards, separations and rests are set over the protocol.
 - A card counts as played in the minute when it's taken, even if the reply never arrives.
-- There's no longest separation, so each artist's latest play on each station is kept for good.
+- There's no longest separation or rest, so each artist's and each song's latest play on each station is kept for good.
 - There's no heartbeat, so a station that has vanished keeps its place until its timeout, or until it has left as rule 5 says.
 - The station at the front waits for any save that's under way, even someone else's. So a slow disk may make its `TIMEOUT` late, and a failing one may turn that into `ERR unconfirmed`, though it took nothing.
-- A minute is a minute of the server's clock, so a play at 9:00:59 with a separation of 1 clears at 9:01:00. If the clock is set back, plays that now seem to be in the future keep their artists blocked, even with a separation of 0. Timeouts ignore changes to the clock.
+- A minute is a minute of the server's clock, so a play at 9:00:59 with a separation of 1 clears at 9:01:00. If the clock is set back, plays that now seem to be in the future keep their artists and songs blocked, even with a separation and a rest of 0, and `DUE` counts those minutes too. Timeouts ignore changes to the clock.
 - Letters, digits and marks are Unicode's, with any numeral as a digit. So the apostrophe-like letters ʼ (U+02BC) and ʻ (U+02BB) count. A private-use or unassigned character is treated as a symbol.
 - A symbol that's a compatibility form of letters counts as those letters. So "№ 1" is "No. 1", and "ABBA™" is "ABBA TM" and not "ABBA".
 - The Greek iota subscript (U+0345) counts as the letter ι, and not as an accent. The capital of "ᾳ" is "ΑΙ", so rule 7 keeps those one artist.
 - A station's separation covers all categories and all of its connections, and a new one applies to its earlier plays too.
+- `DUE` is for the minute in which the server reads the rotation, which is after any wait for memory. Its numbers are exact, so one can be a little over the largest rest or separation if the clock was set back.
 - A station arrives when the server gets to its `TAKE`, which is after that connection's earlier requests have been answered.
-- The station at the front is served as soon as the minute comes, or within a second of a new card or a shorter separation. On an empty category it waits for a card.
+- The station at the front is served as soon as the minute comes, or within a second of a new card, a shorter separation or a shorter rest. On an empty category it waits for a card.
 - `TAKE` with 0 seconds never waits, so it gets `TIMEOUT` if anyone is ahead, even a station whose take is just being saved. A take that's already being saved when its time runs out still gets its card.
 - A waiting station that closes its connection, or just its sending side, leaves the line and gets no reply. A `TAKE` that needn't wait is carried out even if its station has already closed.
 - Each reply is sent as soon as it's ready, even if more requests have arrived. If a client sends several and disconnects without reading, the later ones may not be carried out.
 - A shutdown sends `ERR unavailable` to every station that's waiting. Places in line don't survive a restart.
 - A `STATION` that gets an `ERR` leaves the connection speaking for the station that it did before, if any.
-- When memory is short, `REMOVE` is the only change that's accepted, so takes get `ERR unavailable` too. `LIST` still works if the listing, at about 2.5 KB a card, fits in about a twentieth of the memory limit along with the open connections. Otherwise it waits up to 30 seconds, and then gets the same.
+- When memory is short, `REMOVE` is the only change that's accepted, so takes and `REST` get `ERR unavailable` too. `LIST` and `DUE` still work if the listing, at about 2.5 KB a card, fits in about a twentieth of the memory limit along with the open connections. Otherwise they wait up to 30 seconds, and then get the same.
 - Stations and categories can't be removed.
 - A connection is closed after 24 hours of silence between requests, or if a line takes over 30 seconds to arrive. Waiting for a card doesn't count as silence.
