@@ -12,6 +12,14 @@ pub type Label = Text where is_label(it)
 // What all the spellings of one artist have in common.
 pub type ArtistKey = distinct Text
 
+// The same for a title.
+pub type TitleKey = distinct Text
+
+// What all the cards of one song have in common.
+pub data SongKey { artist: ArtistKey, title: TitleKey }
+
+pub SongKey is Bytes
+
 fn is_name(text: Str) -> Bool {
   1 <= text.size <= 64
     and text.bytes.all(c => c is 'a'..='z' | 'A'..='Z' | '0'..='9' | '-' | '_' | '.')
@@ -25,19 +33,35 @@ pub type Card {
   pub readonly id: Name,
   pub readonly artist: Label,
   pub readonly title: Label,
-  pub readonly artist_key: ArtistKey,
+  pub readonly song: SongKey,
 }
 
-pub Card is Bytes
+pub Card is Bytes {
+  is_saved = true
+  version = 2
+  fn upgrade(take old: CardV1) -> Card { Card(old.id, old.artist, old.title) }
+}
+
+// A card as it was saved before titles had keys.
+data CardV1 { id: Name, artist: Label, title: Label, artist_key: ArtistKey }
+
+pub CardV1 is Bytes
 
 pub fn Card.new(id: Name, artist: Label, title: Label) -> Card {
   claim result.id == id and result.artist == artist and result.title == title
-  claim result.artist_key == key_of(artist)
+  claim result.song == song_of(artist, title)
 
-  Card { id, artist, title, artist_key: key_of(artist) }
+  Card { id, artist, title, song: song_of(artist, title) }
 }
 
 pub fn format_card(card: Card) -> Text { "{card.id} {card.artist} | {card.title}" }
+
+// Titles are compared by the rule for artists, and apart from the artist.
+pub fn song_of(artist: Str, title: Str) -> SongKey {
+  claim result.artist == key_of(artist) and Text(result.title) == Text(key_of(title))
+
+  SongKey { artist: key_of(artist), title: TitleKey(Text(key_of(title))) }
+}
 
 // Two artists are one if they have the same letters and digits, by the rule in README.md. Saved
 // keys come through here again, so a name's key from this build or an earlier one has to give the

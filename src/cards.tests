@@ -196,3 +196,28 @@ test "no letter's case makes another artist, in any alphabet" {
     }
   }
 }
+
+fn is_waterloo(artist: Str, title: Str) -> Bool {
+  song_of(artist, title) == song_of("ABBA", "Waterloo")
+}
+
+test is_waterloo {
+  "A.B.B.A.", "WATERLOO!"         => true
+  "ＡＢＢＡ", "Wáter loo"         => true
+  "ABBA", "Waterloo (Live)"       => false
+  "Stonewall Jackson", "Waterloo" => false
+  "AB", "BA Waterloo"             => false
+  "Waterloo", "ABBA"              => false
+}
+
+// A title with no letter or digit keeps its symbols, even if its artist has letters.
+expect song_of("Ed Sheeran", "+") != song_of("Ed Sheeran", "÷")
+
+test "two titles are one song exactly when they read the same" (a: Spelling, b: Spelling) {
+  expect (song_of("ABBA", a.typed()) == song_of("ABBA", b.typed())) == (a.plain() == b.plain())
+}
+
+test "a card that was saved before titles had keys is read with its song" {
+  saved = CardV1 { id: "a1", artist: "ABBA", title: "S.O.S.", artist_key: ArtistKey("abba") }
+  expect bytes.try_decode<Card>(bytes.encode(saved))?.song == song_of("ABBA", "SOS")
+}

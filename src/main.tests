@@ -1,4 +1,5 @@
 // These tests run the real main on a simulated network, disk and clock.
+import codec
 import tasks
 import server/scenarios {
   checkpoint, close, count_writes_containing, move_clock, power_loss, send_sigterm, set_disk_fault,
@@ -533,6 +534,41 @@ test "rotations and plays survive a shutdown, and a new build" {
     expect rotation("hits") == "a2 a1" and rotation("new") == ""
     expect send("again", "STATION wxyz 60") == "OK"
     expect send("again", "TAKE hits 0") == "TIMEOUT"
+  })
+}
+
+// What the last build without rests left in its folder at SIGTERM. hits held `a1 ABBA | Waterloo`,
+// and wxyz, with a separation of 60, had taken it at `old_play_at`.
+const old_play_at = 29_988_787 * 60_000
+
+const old_log_hex: List<Text> = [
+  "0a0a0a0a0a0a0a0a0a0a0a0a0a0a0a0a0a0a0a0a0a0a0a0a0a0a0a0a0a0a0a0a0a0a0a0a0a0a0a0a0a0a0a0a0a",
+  "0a32343730313130313631202332203137390a0a3333303939393336383220302052c1ebd9c145b94468697473",
+  "c1ebd9c228474468697473846c2dd85dfa6e01e94857617465726c6f6f42613144414242414461626261c1ebd9",
+  "c2894b447778797a183cc3a81a447778797a44616262611bb397c9010a0a323138343231333439362031200a",
+]
+
+// Starts this build on that folder, in the minute of the play.
+fn with_old_data(scene: fn()) {
+  log = codec.from_hex(old_log_hex.join("")) else panic("it isn't hex")
+  scenarios.run(
+    main,
+    settings: ["--listen", "127.0.0.1:8090"],
+    files: [("data/state_machine.0", "\n{"-".repeat(62)}\n"), ("data/state_machine.1", log)],
+    () => {
+      move_clock(Duration.from_ms(old_play_at - checkpoint().at))
+      scene()
+    },
+  )
+}
+
+test "cards and plays that were saved before titles had keys still open" {
+  with_old_data(() => {
+    sign_on("wxyz", 60)
+    move_clock(59m)
+    expect send("wxyz", "TAKE hits 0") == "TIMEOUT"
+    move_clock(1m)
+    expect send("wxyz", "TAKE hits 0") == "CARD a1 ABBA | Waterloo"
   })
 }
 

@@ -2,7 +2,7 @@
 // nothing here may use a port, and a take carries its own time.
 import bytes { Bytes }
 import server/state_machine
-import ./cards { ArtistKey, Card, Name, format_card, key_of }
+import ./cards { ArtistKey, Card, Name, format_card, key_of, song_of }
 import ./catalog { Catalog }
 import ./refusal { Refusal }
 import ./station { Minute, Separation, Station }
@@ -30,7 +30,7 @@ pub type Command =
   | move_card(id: Name, category: Name)
   | remove_card(id: Name)
 
-pub Command is Bytes
+pub Command is Bytes { is_saved = true }
 
 // Asks for a line for each of a category's cards, if there are no more than the caller has memory
 // for. The cards aren't copied, since a key can be ten times as long as its artist.
@@ -42,7 +42,7 @@ pub shared port Engine = state_machine.Machine<State, Command, Query, Card?, Ref
 
 // The spec's rule, which is kept apart from `Station.can_air` so that each checks the other.
 spec fn played_too_recently(station: Station, card: Card, now: Int) -> Bool {
-  station.last_plays.get(card.artist_key) is some(minute) and now - minute < station.separation
+  station.last_plays.get(card.song.artist) is some(minute) and now - minute < station.separation
 }
 
 spec fn has_card_for(state: State, name: Name, category: Name, now: Int) -> Bool {
@@ -91,9 +91,9 @@ pub fn State.execute(edit self, command: Command) -> Card? fails Refusal {
     after = @stations[name]
     not played_too_recently(before, card, now)
       and after.separation == before.separation
-      and after.last_plays.get(card.artist_key) == now
+      and after.last_plays.get(card.song.artist) == now
       and every artist: ArtistKey {
-        artist == card.artist_key or after.last_plays.get(artist) == before.last_plays.get(artist)
+        artist == card.song.artist or after.last_plays.get(artist) == before.last_plays.get(artist)
       }
   }
 
@@ -224,7 +224,7 @@ fn State.set_station(edit self, name: Name, separation: Separation) {
 fn State.next_position(self, name: Name, category: Name, now: Minute) -> Size {
   station = @stations.get(name) else fail Refusal.no_station
   rotation = @catalog.rotations.get(category) else fail Refusal.no_such_category
-  rotation.find_where(card => station.can_air(card.artist_key, now))
+  rotation.find_where(card => station.can_air(card.song.artist, now))
     else fail Refusal.nothing_can_air
 }
 
@@ -232,7 +232,7 @@ fn State.take_card(edit self, name: Name, category: Name, now: Minute) -> Card {
   position = @next_position(name, category, now)
   card = @catalog.send_to_back(category, position)
   edit station = @stations.get(name) else panic("a position was found for this station")
-  station.record_play(card.artist_key, now)
+  station.record_play(card.song.artist, now)
   card
 }
 
@@ -252,7 +252,7 @@ pub fn is_never_repeated_early(
   second = state.execute(:take_card(name, categories.1, minutes.1)) catch _ { return true }
   first is some(a)
     and second is some(b)
-    and (a.artist_key != b.artist_key or minutes.1 - minutes.0 >= state.stations[name].separation)
+    and (a.song.artist != b.song.artist or minutes.1 - minutes.0 >= state.stations[name].separation)
 }
 
 // ## Snapshots
@@ -260,7 +260,7 @@ pub fn is_never_repeated_early(
 // A snapshot is the commands that would set the state up again, and each station's plays.
 pub type SnapshotRow = command(Command) | play(station: Name, artist: ArtistKey, minute: Minute)
 
-pub SnapshotRow is Bytes
+pub SnapshotRow is Bytes { is_saved = true }
 
 pub State is state_machine.InRows {
   Row = SnapshotRow
@@ -279,7 +279,7 @@ pub State is state_machine.InRows {
 
   // The keys are made again, since the build that saved them may have told more spellings apart.
   fn restore(edit self, row: SnapshotRow) {
-    // **New builds.** A saved play counts under this build's key, and a saved card gets that key.
+    // **New builds.** A saved play counts under this build's key, and a saved card gets its keys.
     claim if row is :play(name, artist, minute) {
       @stations[name].last_plays.get(key_of(Text(artist))) is some(latest) and latest >= minute
     }
@@ -289,7 +289,7 @@ pub State is state_machine.InRows {
         and card.id == saved.id
         and card.artist == saved.artist
         and card.title == saved.title
-        and card.artist_key == key_of(saved.artist)
+        and card.song == song_of(saved.artist, saved.title)
     }
 
     match row {
