@@ -612,3 +612,90 @@ test "a take whose sync fails gives no card, and is reported as unconfirmed" {
     expect write_bytes("wxyz", "TAKE hits\n", 5m).bytes() == "ERR unconfirmed\n"
   })
 }
+
+// ## Rests
+
+// Sends a take of 0 seconds for each word, and expects that card or TIMEOUT.
+fn expect_takes(connection: Str, category: Str, expected: Str) {
+  for word in expected.words() {
+    reply = send(connection, "TAKE {category} 0")
+    expect if word == "TIMEOUT" { reply == word } else { reply.starts_with("CARD {word} ") }
+  }
+}
+
+// Sets the clock to the start of that minute of the day.
+fn set_clock(hour: Int, minute: Int) {
+  move_clock(1h * hour + 1m * minute - Duration.from_ms(checkpoint().at % 24h.ms()))
+}
+
+test "four stations that take in step each get all twelve songs" {
+  with_server(() => {
+    set_up(["CATEGORY hits"])
+    for i in 1..=12 { set_up(["ADD hits c{i} Artist {i} | Song"]) }
+    for i in 0..4 {
+      sign_on("s{i}", 45)
+      expect send("s{i}", "REST hits 180") == "OK"
+    }
+
+    for round, id in "c1 c5 c9 c2 c6 c10 c4 c8 c12 c3 c7 c11".words().list() {
+      set_clock(9, 20 * round)
+      expect_takes("s0", "hits", id)
+      for i in 1..4 { expect send("s{i}", "TAKE hits 0").starts_with("CARD ") }
+    }
+  })
+}
+
+test "a rest applies to earlier plays, and to a card that's removed and added under another name" {
+  with_server(() => {
+    set_up(["CATEGORY hits", "ADD hits a1 ABBA | Waterloo"])
+    sign_on("wxyz", 0)
+    set_clock(9, 0)
+    expect_takes("wxyz", "hits", "a1")
+    set_up(["REMOVE a1", "ADD hits a2 Abba | waterloo", "STATION wxyz 0", "REST hits 180"])
+    set_clock(11, 59)
+    expect_takes("wxyz", "hits", "TIMEOUT")
+    set_clock(12, 0)
+    expect_takes("wxyz", "hits", "a2 TIMEOUT")
+  })
+}
+
+test "a station that takes from two categories at once gets a song only once" {
+  with_server(() => {
+    set_up(["CATEGORY c0", "ADD c0 a0 ABBA | SOS", "CATEGORY c1", "ADD c1 a1 ABBA | S.O.S."])
+    set_up(["STATION wxyz 0", "REST c0 60", "REST c1 60"])
+    for i in 0..2 { expect send("studio-{i}", "STATION wxyz 0") == "OK" }
+    replies = simulate(only: [], () => tasks.map_index(2, i => send("studio-{i}", "TAKE c{i} 1")))
+    expect replies == ["CARD a0 ABBA | SOS", "TIMEOUT"]
+      or replies == ["TIMEOUT", "CARD a1 ABBA | S.O.S."]
+  })
+}
+
+test "a REST that can't be saved changes nothing" {
+  with_server(() => {
+    set_up(["CATEGORY hits", "ADD hits a1 ABBA | Waterloo"])
+    sign_on("wxyz", 0)
+    set_disk_fault(:full)
+    expect write_bytes("wxyz", "REST hits 180\n", 1m).bytes() == "ERR unavailable\n"
+
+    set_disk_fault(:ok)
+    wait(1m)
+    expect_takes("wxyz", "hits", "a1 a1")
+  })
+}
+
+test "whatever fails, a rest and a play that were confirmed keep the song from repeating" {
+  with_server(() => {
+    set_up(["CATEGORY hits", "ADD hits a1 ABBA | Waterloo", "CATEGORY gold"])
+    set_up(["ADD gold a2 ABBA | Waterloo"])
+    sign_on("wxyz", 0)
+    replies = simulate(() => (send("wxyz", "TAKE hits"), send("wxyz", "REST gold 10000")))
+
+    wait(1m)
+    expect send("again", "STATION wxyz 0") == "OK"
+    repeat = send("again", "TAKE gold 0")
+    if replies == ("CARD a1 ABBA | Waterloo", "OK") { expect repeat == "TIMEOUT" }
+    if replies.0 == "ERR unavailable" or replies.1 is "ERR unavailable" | "ERR no_station" {
+      expect repeat == "CARD a2 ABBA | Waterloo"
+    }
+  })
+}

@@ -3,14 +3,16 @@ import unicode
 import ./cards { Card, Label, Name }
 import ./refusal { Refusal }
 import ./state { Command }
-import ./station { Separation }
+import ./station { Rest, Separation }
 
-// A change that's simply passed on to the engine. A take has to wait in line first.
-type Edit = Command where it is not :take_card(_, _, _)
+// A change that's simply passed on to the engine. A take has to wait in line first, and a rest is
+// for the connection's station.
+type Edit = Command where it is not :take_card(_, _, _) | :set_rest(_, _, _)
 
 pub type Request =
   | station(name: Name, separation: Separation)
   | take_card(category: Name, timeout: Duration)
+  | rest(category: Name, minutes: Rest)
   | change(Edit)
   | list(category: Name)
 
@@ -30,6 +32,10 @@ pub fn parse(line: [u8]) -> Request {
       }
 
       :take_card(parse_name(category), timeout)
+    }
+    "REST" => {
+      (category, minutes) = first_word(rest)
+      :rest(parse_name(category), parse_count(minutes))
     }
     "CATEGORY" => :change(:add_category(parse_name(rest)))
     "ADD" => {

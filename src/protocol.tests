@@ -14,6 +14,7 @@ test parse {
   "TAKE hits"       => :take_card("hits", forever)
   "TAKE hits 0"     => :take_card("hits", 0s)
   "TAKE hits 90"    => :take_card("hits", 90s)
+  "REST hits 180"   => :rest("hits", 180)
   "CATEGORY Hits"   => :change(:add_category("Hits"))
   "MOVE a1 gold"    => :change(:move_card("a1", "gold"))
   "REMOVE a-1_b.2"  => :change(:remove_card("a-1_b.2"))
@@ -23,6 +24,7 @@ test parse {
 test "names and numbers are read exactly as they were sent" (a: Name, b: Name, count: Separation) {
   expect parse("STATION {a} {count}") == :station(a, count)
   expect parse("TAKE {a} {count}") == :take_card(a, Duration.from_seconds(count))
+  expect parse("REST {a} {count}") == :rest(a, count)
   expect parse("CATEGORY {a}") == :change(:add_category(a))
   expect parse("ADD {a} {b} ABBA | SOS") == :change(:add_card(a, Card(b, "ABBA", "SOS")))
   expect parse("MOVE {a} {b}") == :change(:move_card(a, b))
@@ -39,6 +41,10 @@ test "malformed arguments are refused" {
     "TAKE",
     "TAKE hits soon",
     "TAKE hits -1",
+    "REST hits",
+    "REST hits -1",
+    "REST hits 5 6",
+    "REST hits 9223372036854775808",
     "CATEGORY",
     "CATEGORY current hits",
     "LIST a/b",
@@ -61,7 +67,9 @@ test "a name has up to 64 bytes, and a label up to 200, in UTF-8" {
 }
 
 test "any line is parsed or refused" (verb_number: u8, rest: List<u8>) {
-  verbs = ["STATION wxyz", "TAKE hits", "CATEGORY", "ADD hits", "MOVE a1", "REMOVE", "LIST"]
+  verbs = [
+    "STATION wxyz", "TAKE hits", "CATEGORY", "ADD hits", "MOVE a1", "REMOVE", "LIST", "REST hits",
+  ]
   _ = parse(concat([verbs[verb_number % verbs.size], " ", rest])) catch reason {
     expect reason == :bad_arguments
     return

@@ -2,10 +2,10 @@
 // nothing here may use a port, and a take carries its own time.
 import bytes { Bytes }
 import server/state_machine
-import ./cards { ArtistKey, Card, Name, format_card, key_of, song_of }
+import ./cards { ArtistKey, Card, Name, SongKey, format_card, key_of, song_of }
 import ./catalog { Catalog }
 import ./refusal { Refusal }
-import ./station { Minute, Separation, Station }
+import ./station { Minute, Rest, Separation, Station }
 
 const max_stations = 1_000
 
@@ -29,6 +29,7 @@ pub type Command =
   | add_card(category: Name, card: Card)
   | move_card(id: Name, category: Name)
   | remove_card(id: Name)
+  | set_rest(station: Name, category: Name, rest: Rest)
 
 pub Command is Bytes { is_saved = true }
 
@@ -40,20 +41,30 @@ pub type Listing = lines(List<Text>) | too_many(count: Size) | no_such_category
 // A take answers with its card, and any other command with none.
 pub shared port Engine = state_machine.Machine<State, Command, Query, Card?, Refusal, Listing>
 
-// The spec's rule, which is kept apart from `Station.can_air` so that each checks the other.
+// The spec's rules, which are kept apart from `Station.can_air` so that each checks the other.
 spec fn played_too_recently(station: Station, card: Card, now: Int) -> Bool {
   station.last_plays.get(card.song.artist) is some(minute) and now - minute < station.separation
+}
+
+spec fn rest_in(station: Station, category: Name) -> Int { station.rests.get(category) else 0 }
+
+spec fn is_resting(station: Station, category: Name, card: Card, now: Int) -> Bool {
+  station.song_plays.get(card.song) is some(minute) and now - minute < rest_in(station, category)
+}
+
+spec fn may_air(station: Station, category: Name, card: Card, now: Int) -> Bool {
+  not played_too_recently(station, card, now) and not is_resting(station, category, card, now)
 }
 
 spec fn has_card_for(state: State, name: Name, category: Name, now: Int) -> Bool {
   state.stations.get(name) is some(station)
     and state.catalog.rotations.get(category) is some(rotation)
-    and rotation.any(card => not played_too_recently(station, card, now))
+    and rotation.any(card => may_air(station, category, card, now))
 }
 
 spec fn names_station(command: Command, name: Name) -> Bool {
   match command {
-    :set_station(named, _) | :take_card(named, _, _) => named == name
+    :set_station(named, _) | :take_card(named, _, _) | :set_rest(named, _, _) => named == name
     :add_category(_) | :add_card(_, _) | :move_card(_, _) | :remove_card(_) => false
   }
 }
@@ -100,8 +111,7 @@ pub fn State.execute(edit self, command: Command) -> Card? fails Refusal {
   // **Rotation.** It was the first such card, and it's now last. No other card has moved.
   claim if succeeds and command is :take_card(name, category, now) and result is some(card) {
     before = (old @catalog.rotations)[category]
-    before.find_where(each => not played_too_recently((old @stations)[name], each, now))
-        is some(position)
+    before.find_where(each => may_air((old @stations)[name], category, each, now)) is some(position)
       and card == before[position]
       and @catalog.rotations[category] == before.without(position) + [card]
       and differ_only_in(old @catalog, @catalog, category)
@@ -142,7 +152,7 @@ pub fn State.execute(edit self, command: Command) -> Card? fails Refusal {
       == ((old @catalog.homes).get(id) is some(home)
         and (home == category or has_room(old @catalog, category)))
     :remove_card(id) => succeeds == (old @catalog.homes).has(id)
-    :set_station(_, _) | :take_card(_, _, _) => true
+    :set_station(_, _) | :take_card(_, _, _) | :set_rest(_, _, _) => true
   }
 
   // A new category is empty, and one that exists keeps its cards.
@@ -192,6 +202,7 @@ pub fn State.execute(edit self, command: Command) -> Card? fails Refusal {
     :add_card(category, card) => @catalog.add_card(category, card)
     :move_card(id, category) => @catalog.move_card(id, category)
     :remove_card(id) => _ = @catalog.remove_card(id)
+    :set_rest(station, category, rest) => @set_rest(station, category, rest)
   }
 
   none
@@ -220,11 +231,18 @@ fn State.set_station(edit self, name: Name, separation: Separation) {
   @stations[name] = Station(separation)
 }
 
+fn State.set_rest(edit self, name: Name, category: Name, rest: Rest) {
+  edit station = @stations.get(name) else fail Refusal.no_station
+  if not @catalog.rotations.has(category) { fail Refusal.no_such_category }
+  station.set_rest(category, rest)
+}
+
 // Returns the position of the first card in the category that can air on the station.
 fn State.next_position(self, name: Name, category: Name, now: Minute) -> Size {
   station = @stations.get(name) else fail Refusal.no_station
   rotation = @catalog.rotations.get(category) else fail Refusal.no_such_category
-  rotation.find_where(card => station.can_air(card.song.artist, now))
+  rest = station.rest_for(category)
+  rotation.find_where(card => station.can_air(card.song, rest, now))
     else fail Refusal.nothing_can_air
 }
 
@@ -232,7 +250,7 @@ fn State.take_card(edit self, name: Name, category: Name, now: Minute) -> Card {
   position = @next_position(name, category, now)
   card = @catalog.send_to_back(category, position)
   edit station = @stations.get(name) else panic("a position was found for this station")
-  station.record_play(card.song.artist, now)
+  station.record_play(card.song, now)
   card
 }
 
@@ -258,7 +276,10 @@ pub fn is_never_repeated_early(
 // ## Snapshots
 
 // A snapshot is the commands that would set the state up again, and each station's plays.
-pub type SnapshotRow = command(Command) | play(station: Name, artist: ArtistKey, minute: Minute)
+pub type SnapshotRow =
+  | command(Command)
+  | play(station: Name, artist: ArtistKey, minute: Minute)
+  | song_play(station: Name, song: SongKey, minute: Minute)
 
 pub SnapshotRow is Bytes { is_saved = true }
 
@@ -273,7 +294,9 @@ pub State is state_machine.InRows {
 
     for name, station in @stations {
       save(:command(:set_station(name, station.separation)))
+      for category, rest in station.rests { save(:command(:set_rest(name, category, rest))) }
       for artist, minute in station.last_plays { save(:play(name, artist, minute)) }
+      for song, minute in station.song_plays { save(:song_play(name, song, minute)) }
     }
   }
 
@@ -304,7 +327,11 @@ pub State is state_machine.InRows {
       }
       :play(name, artist, minute) => {
         edit station = @stations.get(name) else panic("a station's row comes before its plays")
-        station.record_play(key_of(Text(artist)), minute)
+        station.record_artist_play(key_of(Text(artist)), minute)
+      }
+      :song_play(name, song, minute) => {
+        edit station = @stations.get(name) else panic("a station's row comes before its plays")
+        station.record_play(song_of(Text(song.artist), Text(song.title)), minute)
       }
     }
   }

@@ -1,11 +1,13 @@
 // Compares the State with a plain model, which is written from the spec's words.
 import bytes
+import ./cards { TitleKey }
 
 // With few of each, generated steps often meet.
 type Place = hits | gold
 type Caller = wxyz | kabc
 type Artist = abba | cher
-type Song = s1 | s2 | s3 | s4
+type Song = sos | waterloo
+type Id = s1 | s2 | s3 | s4
 type Minutes = Int where 0 <= it <= 4
 
 table Spelling  | text: Str  | artist: Artist {
@@ -15,50 +17,82 @@ table Spelling  | text: Str  | artist: Artist {
   cher_accented | "Ｃhér!"   | :cher
 }
 
+table Title  | text: Str  | song: Song {
+  sos        | "SOS"      | :sos
+  sos_dotted | "S.O.S."   | :sos
+  waterloo   | "Waterloo" | :waterloo
+}
+
 type Step =
   | separate(Caller, Minutes)
-  | add(Place, Song, Spelling)
-  | move(Song, Place)
-  | remove(Song)
+  | rest(Caller, Place, Minutes)
+  | add(Place, Id, Spelling, Title)
+  | move(Id, Place)
+  | remove(Id)
   | draw(Caller, Place)
   | pass(Minutes)
   | set_clock_back
   | restart
 
-data Entry { song: Song, spelling: Spelling, place: Place }
-data Play { caller: Caller, artist: Artist, minute: Int }
+data Entry { id: Id, spelling: Spelling, title: Title, place: Place }
+data Play { caller: Caller, artist: Artist, song: Song, minute: Int }
 
 // All the cards are in one list, and every play is kept.
-type Model { entries: List<Entry> = [], plays: List<Play> = [], separations: [Int; 2] = [2, 2] }
+type Model {
+  entries: List<Entry> = [],
+  plays: List<Play> = [],
+  separations: [Int; 2] = [2, 2],
+  rests: [[Int; 2]; 2] = [[0, 0], [0, 0]],
+}
 
-// Returns the song that was drawn, "done" or "refused".
+fn Model.artist_clears(self, caller: Caller, entry: Entry, now: Int) -> Bool {
+  @plays
+    .filter(play => play.caller == caller and play.artist == entry.spelling.artist)
+    .all(play => now - play.minute >= @separations[Int(caller)])
+}
+
+fn Model.song_clears(self, caller: Caller, entry: Entry, now: Int) -> Bool {
+  @plays
+    .filter(play => play.caller == caller and play.artist == entry.spelling.artist)
+    .filter(play => play.song == entry.title.song)
+    .all(play => now - play.minute >= @rests[Int(caller)][Int(entry.place)])
+}
+
+// Returns the id of the card that was drawn, "done" or "refused".
 fn Model.step(edit self, step: Step, now: Int) -> Text {
   match step {
     :separate(caller, minutes) => @separations[Int(caller)] = minutes
-    :add(place, song, spelling) => {
-      if @entries.any(entry => entry.song == song) { return "refused" }
-      @entries.push(Entry { song, spelling, place })
+    :rest(caller, place, minutes) => @rests[Int(caller)][Int(place)] = minutes
+    :add(place, id, spelling, title) => {
+      if @entries.any(entry => entry.id == id) { return "refused" }
+      @entries.push(Entry { id, spelling, title, place })
     }
-    :move(song, place) => {
-      at = @entries.find_where(entry => entry.song == song) else return "refused"
+    :move(id, place) => {
+      at = @entries.find_where(entry => entry.id == id) else return "refused"
       entry = @entries.remove(at)
       @entries.push(Entry { ..entry, place })
     }
-    :remove(song) => {
-      at = @entries.find_where(entry => entry.song == song) else return "refused"
+    :remove(id) => {
+      at = @entries.find_where(entry => entry.id == id) else return "refused"
       @entries.remove(at)
     }
     :draw(caller, place) => {
-      recent = @plays.filter(
-        play => play.caller == caller and now - play.minute < @separations[Int(caller)]
-      )
-      at = @entries.find_where(
-        entry => entry.place == place and recent.all(play => play.artist != entry.spelling.artist)
-      ) else return "refused"
+      at = @entries.find_where(entry => {
+        entry.place == place
+          and @artist_clears(caller, entry, now)
+          and @song_clears(caller, entry, now)
+      }) else return "refused"
+
       entry = @entries.remove(at)
       @entries.push(entry)
-      @plays.push(Play { caller, artist: entry.spelling.artist, minute: now })
-      return entry.song.name
+      @plays.push(Play {
+        caller,
+        artist: entry.spelling.artist,
+        song: entry.title.song,
+        minute: now,
+      })
+
+      return entry.id.name
     }
     :pass(_) | :set_clock_back | :restart => {}
   }
@@ -68,7 +102,7 @@ fn Model.step(edit self, step: Step, now: Int) -> Text {
 
 fn name(text: Str) -> Name { Name.of(text) else panic("it isn't a name") }
 
-fn card(id: Str, artist: Str) -> Card { Card(name(id), artist, "Title") }
+fn card(id: Str, artist: Str, title: Str = "Title") -> Card { Card(name(id), artist, title) }
 
 // Runs a command as the engine does, and returns what Model.step would.
 fn State.run(edit self, command: Command) -> Text {
@@ -80,9 +114,11 @@ fn State.run(edit self, command: Command) -> Text {
 fn State.step(edit self, step: Step, now: Minute) -> Text {
   match step {
     :separate(caller, minutes) => @run(:set_station(name(caller.name), minutes))
-    :add(place, song, spelling) => @run(:add_card(name(place.name), card(song.name, spelling.text)))
-    :move(song, place) => @run(:move_card(name(song.name), name(place.name)))
-    :remove(song) => @run(:remove_card(name(song.name)))
+    :rest(caller, place, minutes) => @run(:set_rest(name(caller.name), name(place.name), minutes))
+    :add(place, id, spelling, title) =>
+      @run(:add_card(name(place.name), card(id.name, spelling.text, title.text)))
+    :move(id, place) => @run(:move_card(name(id.name), name(place.name)))
+    :remove(id) => @run(:remove_card(name(id.name)))
     :draw(caller, place) => @run(:take_card(name(caller.name), name(place.name), now))
     :pass(_) | :set_clock_back | :restart => "done"
   }
@@ -103,9 +139,10 @@ test "the state agrees with a plain list of cards and plays" (steps: List<Step>)
   }
 
   stock: List<Step> = [
-    :add(:hits, :s1, :abba),
-    :add(:hits, :s2, :cher),
-    :add(:gold, :s3, :abba_dotted),
+    :add(:hits, :s1, :abba, :sos),
+    :add(:hits, :s2, :cher, :sos),
+    :add(:gold, :s3, :abba_dotted, :sos_dotted),
+    :rest(:wxyz, :gold, 4),
   ]
   for step in stock + steps {
     if step is :pass(minutes) { now += minutes }
@@ -114,11 +151,11 @@ test "the state agrees with a plain list of cards and plays" (steps: List<Step>)
     expect state.step(step, now) == model.step(step, now)
 
     for place in Place.all {
-      query = Query { category: name(place.name), max_cards: Song.all.size }
+      query = Query { category: name(place.name), max_cards: Id.all.size }
       :lines(lines) = state.look_up(query) else panic("the category can't be listed")
       expect lines == model.entries
         .filter(entry => entry.place == place)
-        .map(entry => "{entry.song.name} {entry.spelling.text} | Title")
+        .map(entry => "{entry.id.name} {entry.spelling.text} | {entry.title.text}")
     }
   }
 }
@@ -167,6 +204,23 @@ test "plays that were saved under two punctuations of one artist count from the 
   expect state.run(:take_card("wxyz", "hits", 10 * 60 + 30)) == "j1"
 }
 
+test "plays that were saved under two keys for one song count from the latest" {
+  (first, second) = each((100, 70), (70, 100))
+  var state = State()
+  rows: List<SnapshotRow> = [
+    :command(:add_category("hits")),
+    :command(:add_card("hits", card("a1", "ABBA", "SOS"))),
+    :command(:set_station("wxyz", 0)),
+    :command(:set_rest("wxyz", "hits", 180)),
+    :song_play("wxyz", SongKey { artist: ArtistKey("a.b.b.a."), title: TitleKey("sos") }, first),
+    :song_play("wxyz", SongKey { artist: ArtistKey("abba"), title: TitleKey("s.o.s.") }, second),
+  ]
+  for row in rows { state.restore(row) }
+
+  expect state.run(:take_card("wxyz", "hits", 279)) == "refused"
+  expect state.run(:take_card("wxyz", "hits", 280)) == "a1"
+}
+
 test "there's room for exactly 1,000 stations and 1,000 categories" {
   var state = State()
   for i in 0..=1_000 {
@@ -184,5 +238,6 @@ test may_grow {
   :add_category("hits")                 => true
   :move_card("a1", "hits")              => true
   :set_station("wxyz", 60)              => true
+  :set_rest("wxyz", "hits", 180)        => true
   :take_card("wxyz", "hits", 0)         => true
 }

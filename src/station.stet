@@ -1,11 +1,12 @@
-// One station's artist separation, and the plays that it's measured from.
-import ./cards { ArtistKey }
+// One station's artist separation and rests, and the plays that they're measured from.
+import ./cards { ArtistKey, Name, SongKey }
 
 // Whole minutes since the start of 1970, in UTC. The range covers every Moment.
 pub type Minute = Int where -(1 << 40) <= it <= 1 << 40
 
 // A number of minutes.
 pub type Separation = Int where 0 <= it
+pub type Rest = Int where 0 <= it
 
 pub fn minute_of(moment: Moment) -> Minute {
   claim result * 60_000_000 <= moment.micros() < (result + 1) * 60_000_000
@@ -15,20 +16,37 @@ pub fn minute_of(moment: Moment) -> Minute {
 
 pub type Station {
   pub readonly separation: Separation,
-  // No artist is ever dropped, since a longer separation could make an old play count again.
+  pub readonly rests: Map<Name, Rest> = Map(),  // By category.
+  // No play is ever dropped, since a longer separation or rest could make an old one count again.
   pub readonly last_plays: Map<ArtistKey, Minute> = Map(),
+  pub readonly song_plays: Map<SongKey, Minute> = Map(),
 }
 
 pub fn Station.new(separation: Separation) -> Station { Station { separation } }
 
 pub fn Station.set_separation(edit self, separation: Separation) { @separation = separation }
 
-pub fn Station.can_air(self, artist: ArtistKey, now: Minute) -> Bool {
-  last_play = @last_plays.get(artist) else return true
-  now - last_play >= @separation
+pub fn Station.set_rest(edit self, category: Name, rest: Rest) { @rests[category] = rest }
+
+pub fn Station.rest_for(self, category: Name) -> Rest { @rests.get(category) else 0 }
+
+// `rest` is that of the category being taken from.
+pub fn Station.can_air(self, song: SongKey, rest: Rest, now: Minute) -> Bool {
+  is_clear(@last_plays.get(song.artist), @separation, now)
+    and is_clear(@song_plays.get(song), rest, now)
 }
 
-// A snapshot can have plays under two keys that are now one, so this keeps the later.
-pub fn Station.record_play(edit self, artist: ArtistKey, minute: Minute) {
+fn is_clear(last_play: Minute?, gap: Int, now: Minute) -> Bool {
+  minute = last_play else return true
+  now - minute >= gap
+}
+
+// A snapshot can have plays under two keys that are now one, so these keep the later.
+pub fn Station.record_play(edit self, song: SongKey, minute: Minute) {
+  @record_artist_play(song.artist, minute)
+  @song_plays[song] = max(minute, @song_plays.get(song) else minute)
+}
+
+pub fn Station.record_artist_play(edit self, artist: ArtistKey, minute: Minute) {
   @last_plays[artist] = max(minute, @last_plays.get(artist) else minute)
 }

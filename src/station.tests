@@ -1,7 +1,9 @@
+import ./cards { song_of }
+
 fn can_air_again(separation: Separation, played: Minute, now: Minute) -> Bool {
   var station = Station(separation)
-  station.record_play(ArtistKey("abba"), played)
-  station.can_air(ArtistKey("abba"), now)
+  station.record_play(song_of("ABBA", "Waterloo"), played)
+  station.can_air(song_of("ABBA", "SOS"), 0, now)
 }
 
 test can_air_again {
@@ -9,6 +11,20 @@ test can_air_again {
   60, 100, 160                                   => true
   0, 100, 100                                    => true
   0, 100, 99                                     => false  // The clock was set back.
+  9_223_372_036_854_775_807, -(1 << 40), 1 << 40 => false
+}
+
+fn has_rested(rest: Rest, played: Minute, now: Minute) -> Bool {
+  var station = Station(0)
+  station.record_play(song_of("ABBA", "Waterloo"), played)
+  station.can_air(song_of("ABBA", "Waterloo"), rest, now)
+}
+
+test has_rested {
+  180, 100, 279                                  => false
+  180, 100, 280                                  => true
+  0, 100, 100                                    => true
+  0, 100, 99                                     => false
   9_223_372_036_854_775_807, -(1 << 40), 1 << 40 => false
 }
 

@@ -64,11 +64,13 @@ fn respond(edit connection: listener.Connection, edit station: Name?, request: R
     station == old station
   }
 
-  // The engine is given what was asked for, and a take is for this connection's station.
+  // The engine is given what was asked for, and a take or a rest is for this connection's station.
   claim before state_machine.execute<State, Command>(_, command) {
     match request {
       :station(name, separation) => command == :set_station(name, separation)
       :take_card(_, _) => command is :take_card(name, _, _) and old station == name
+      :rest(category, minutes) =>
+        old station is some(name) and command == :set_rest(name, category, minutes)
       :change(asked) => command == asked
       :list(_) => false
     }
@@ -79,7 +81,7 @@ fn respond(edit connection: listener.Connection, edit station: Name?, request: R
   }
 
   // A change is confirmed only once the engine has saved it, and a card that's taken is reported.
-  claim if request is :station(_, _) | :change(_) {
+  claim if request is :station(_, _) | :rest(_, _) | :change(_) {
     succeeds == (state_machine.execute returned _) and (fails or result == "OK")
   }
 
@@ -105,6 +107,11 @@ fn respond(edit connection: listener.Connection, edit station: Name?, request: R
       }
 
       "CARD {format_card(card)}"
+    }
+    :rest(category, minutes) => {
+      name = station else fail Refusal.no_station
+      _ = state_machine.execute(Engine, :set_rest(name, category, minutes))
+      "OK"
     }
     :change(command) => {
       _ = state_machine.execute(Engine, command)
