@@ -2,8 +2,8 @@
 import codec
 import tasks
 import server/scenarios {
-  checkpoint, close, count_writes_containing, move_clock, power_loss, send_sigterm, set_disk_fault,
-  start, start_build, wait, write_bytes,
+  checkpoint, close, count_writes_containing, kill, move_clock, power_loss, send_sigterm,
+  set_disk_fault, start, start_build, wait, write_bytes,
 }
 
 with scenarios
@@ -626,6 +626,148 @@ fn expect_takes(connection: Str, category: Str, expected: Str) {
 // Sets the clock to the start of that minute of the day.
 fn set_clock(hour: Int, minute: Int) {
   move_clock(1h * hour + 1m * minute - Duration.from_ms(checkpoint().at % 24h.ms()))
+}
+
+// Expects DUE to give these lines, which have commas between them here.
+fn expect_due(connection: Str, category: Str, lines: Str) {
+  expect send(connection, "DUE {category}") == lines.replace(", ", "\n")
+}
+
+test "a song waits out its rest, which is its station's own, and DUE counts the minutes" {
+  with_server(() => {
+    set_up(["CATEGORY hits", "ADD hits a1 ABBA | Waterloo", "ADD hits a2 ABBA | SOS"])
+    set_up(["ADD hits b1 Blondie | Call Me"])
+    sign_on("wxyz", 60)
+    expect send("wxyz", "REST hits 180") == "OK"
+    set_clock(9, 0)
+    expect_takes("wxyz", "hits", "a1 b1")
+    expect_due("wxyz", "hits", "OK 3, a2 60 0, a1 60 180, b1 60 180")
+    set_clock(10, 0)
+    expect_takes("wxyz", "hits", "a2")
+    set_clock(11, 59)
+    noon = checkpoint().at + 60_000
+    expect_due("wxyz", "hits", "OK 3, a1 0 1, b1 0 1, a2 0 61")
+    expect_takes("wxyz", "hits", "TIMEOUT")
+    expect write_bytes("wxyz", "TAKE hits\n", 5m).bytes() == "CARD a1 ABBA | Waterloo\n"
+    expect noon + 100 <= checkpoint().at <= noon + 200  // write_bytes returns 100 ms after it.
+
+    sign_on("kabc", 0)
+    expect_takes("kabc", "hits", "b1 a2 a1 b1")
+    expect send("kabc", "REST hits 30") == "OK"
+    expect_takes("kabc", "hits", "TIMEOUT")
+    sign_on("kabc", 5)
+    expect_due("kabc", "hits", "OK 3, a2 5 30, a1 5 30, b1 5 30")
+    expect_due("wxyz", "hits", "OK 3, a2 60 60, a1 60 180, b1 0 0")
+  })
+}
+
+test "a song is its artist and its title, and rests by the category that it's taken from" {
+  with_server(() => {
+    set_up(["CATEGORY hits", "ADD hits w1 ABBA | Waterloo", "CATEGORY gold"])
+    set_up(["ADD gold w2 A.B.B.A. | WATERLOO!", "ADD gold w3 ABBA | Waterloo (Live)"])
+    set_up(["ADD gold w4 Stonewall Jackson | Waterloo", "ADD gold w5 AB | BA Waterloo"])
+    set_up(["STATION wxyz 0", "REST gold 1440"])
+    expect_takes("director", "hits", "w1")
+    set_up(["REMOVE w1"])
+    expect_due("director", "gold", "OK 4, w2 0 1440, w3 0 0, w4 0 0, w5 0 0")
+    expect_takes("director", "gold", "w3 w4 w5 TIMEOUT")
+    set_up(["MOVE w2 hits"])
+    expect_takes("director", "hits", "w2")
+  })
+}
+
+test "nobody passes a station that waits for a song, and a shorter rest serves it in a second" {
+  delay = 250ms * each(0..4)
+  with_server(() => {
+    set_up(["CATEGORY hits", "ADD hits a1 ABBA | Waterloo"])
+    for station in ["wxyz", "kabc"] { sign_on(station, 0) }
+    expect send("wxyz", "REST hits 180") == "OK"
+    expect_takes("wxyz", "hits", "a1")
+    for station in ["wxyz", "kabc"] { expect send(station, "TAKE hits") == "" }
+
+    set_up(["STATION wxyz 0"])
+    expect write_bytes("director", "DUE hits\n", 50ms).bytes() == "OK 1\na1 0 180\n"
+    for station in ["wxyz", "kabc"] { expect receive(station) == "" }
+    wait(delay)
+    set_up(["REST hits 0"])
+    shortened_at = checkpoint().at - 100  // write_bytes returns 100 ms after the reply.
+    expect receive("wxyz") == "CARD a1 ABBA | Waterloo"
+    expect checkpoint().at - 100 <= shortened_at + 1_000
+    expect receive("kabc") == "CARD a1 ABBA | Waterloo"
+  })
+}
+
+test "REST and DUE need their arguments, then a station, and then a category" {
+  with_server(() => {
+    set_up(["CATEGORY hits"])
+    for request in ["REST hits 5", "REST none 5", "DUE none"] {
+      expect send("wxyz", request) == "ERR no_station"
+    }
+
+    expect send("wxyz", "REST hits") == "ERR bad_arguments"
+    sign_on("wxyz", 60)
+    for request in ["REST hits -1", "REST hits 5 6", "DUE", "DUE hits 5"] {
+      expect send("wxyz", request) == "ERR bad_arguments"
+    }
+
+    for request in ["REST none 5", "DUE none"] {
+      expect send("wxyz", request) == "ERR no_such_category"
+    }
+
+    expect_due("wxyz", "hits", "OK 0")
+  })
+}
+
+test "rests and songs' plays survive a kill, and then a shutdown" {
+  with_server(() => {
+    set_up(["CATEGORY hits", "ADD hits a1 ABBA | Waterloo", "STATION wxyz 60", "REST hits 180"])
+    set_clock(9, 0)
+    expect_takes("director", "hits", "a1")
+    for connection in ["killed", "stopped"] {
+      if connection == "killed" { kill() } else { send_sigterm() }
+      start([])
+      set_clock(10, 0)
+      expect send(connection, "STATION wxyz 60") == "OK"
+      expect_due(connection, "hits", "OK 1, a1 0 120")
+    }
+  })
+}
+
+test "a play that was saved with no title counts for its artist alone" {
+  with_old_data(() => {
+    move_clock(30m)
+    set_up(["STATION wxyz 60", "REST hits 180"])
+    expect_due("director", "hits", "OK 1, a1 30 0")
+    move_clock(30m)
+    expect_takes("director", "hits", "a1")
+    expect_due("director", "hits", "OK 1, a1 60 180")
+  })
+}
+
+test "DUE is exact for the longest separation and rest, even if the clock is set back" {
+  with_server(() => {
+    longest = Int.max_value()
+    set_up(["CATEGORY hits", "ADD hits a1 ABBA | Waterloo"])
+    set_up(["STATION wxyz {longest}", "REST hits {longest}"])
+    expect_takes("director", "hits", "a1")
+    move_clock(-5m)
+    expect_due("director", "hits", "OK 1, a1 9223372036854775812 9223372036854775812")
+    set_up(["STATION wxyz 0", "REST hits 0"])
+    expect_due("director", "hits", "OK 1, a1 5 5")
+    expect_takes("director", "hits", "TIMEOUT")
+  })
+}
+
+test "DUE saves nothing, so it works on a full disk" {
+  with_server(() => {
+    block_wxyz()
+    writes = count_writes_containing("hits")
+    expect_due("wxyz", "hits", "OK 1, a1 2 0")
+    expect count_writes_containing("hits") == writes
+
+    set_disk_fault(:full, optional: true)
+    expect_due("wxyz", "hits", "OK 1, a1 2 0")
+  })
 }
 
 test "four stations that take in step each get all twelve songs" {

@@ -15,6 +15,7 @@ pub type Request =
   | rest(category: Name, minutes: Rest)
   | change(Edit)
   | list(category: Name)
+  | due(category: Name)
 
 pub fn parse(line: [u8]) -> Request {
   (verb, rest) = first_word(line.utf8_lossy())
@@ -49,6 +50,7 @@ pub fn parse(line: [u8]) -> Request {
     }
     "REMOVE" => :change(:remove_card(parse_name(rest)))
     "LIST" => :list(parse_name(rest))
+    "DUE" => :due(parse_name(rest))
     else => fail Refusal.unknown_command
   }
 }

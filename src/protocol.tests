@@ -19,6 +19,7 @@ test parse {
   "MOVE a1 gold"    => :change(:move_card("a1", "gold"))
   "REMOVE a-1_b.2"  => :change(:remove_card("a-1_b.2"))
   "LIST hits"       => :list("hits")
+  "DUE hits"        => :due("hits")
 }
 
 test "names and numbers are read exactly as they were sent" (a: Name, b: Name, count: Separation) {
@@ -30,6 +31,7 @@ test "names and numbers are read exactly as they were sent" (a: Name, b: Name, c
   expect parse("MOVE {a} {b}") == :change(:move_card(a, b))
   expect parse("REMOVE {a}") == :change(:remove_card(a))
   expect parse("LIST {a}") == :list(a)
+  expect parse("DUE {a}") == :due(a)
 }
 
 test "malformed arguments are refused" {
@@ -48,6 +50,8 @@ test "malformed arguments are refused" {
     "CATEGORY",
     "CATEGORY current hits",
     "LIST a/b",
+    "DUE",
+    "DUE hits 5",
     "MOVE a1",
     "REMOVE a1 a2",
     "ADD hits a1 ABBA Waterloo",
@@ -69,6 +73,7 @@ test "a name has up to 64 bytes, and a label up to 200, in UTF-8" {
 test "any line is parsed or refused" (verb_number: u8, rest: List<u8>) {
   verbs = [
     "STATION wxyz", "TAKE hits", "CATEGORY", "ADD hits", "MOVE a1", "REMOVE", "LIST", "REST hits",
+    "DUE",
   ]
   _ = parse(concat([verbs[verb_number % verbs.size], " ", rest])) catch reason {
     expect reason == :bad_arguments

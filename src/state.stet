@@ -5,7 +5,7 @@ import server/state_machine
 import ./cards { ArtistKey, Card, Name, SongKey, format_card, key_of, song_of }
 import ./catalog { Catalog }
 import ./refusal { Refusal }
-import ./station { Minute, Rest, Separation, Station }
+import ./station { Minute, Rest, Separation, Station, Wait }
 
 const max_stations = 1_000
 
@@ -35,8 +35,9 @@ pub Command is Bytes { is_saved = true }
 
 // Asks for a line for each of a category's cards, if there are no more than the caller has memory
 // for. The cards aren't copied, since a key can be ten times as long as its artist.
-pub data Query { category: Name, max_cards: Size }
-pub type Listing = lines(List<Text>) | too_many(count: Size) | no_such_category
+pub data Query { category: Name, max_cards: Size, view: View = :cards }
+pub type View = cards | waits(station: Name, now: Minute)
+pub type Listing = lines(List<Text>) | too_many(count: Size) | no_such_category | no_station
 
 // A take answers with its card, and any other command with none.
 pub shared port Engine = state_machine.Machine<State, Command, Query, Card?, Refusal, Listing>
@@ -222,7 +223,24 @@ pub fn State.precheck(self, command: Command) fails Refusal {
 pub fn State.look_up(self, query: Query) -> Listing {
   rotation = @catalog.rotations.get(query.category) else return :no_such_category
   if rotation.size > query.max_cards { return :too_many(rotation.size) }
-  :lines(rotation.map(card => format_card(card)))
+  match query.view {
+    :cards => :lines(rotation.map(card => format_card(card)))
+    :waits(name, now) => {
+      station = @stations.get(name) else return :no_station
+      rest = station.rest_for(query.category)
+      :lines(rotation.map(card => {
+        format_waits(
+          card,
+          station.artist_wait(card.song.artist, now),
+          station.song_wait(card.song, rest, now),
+        )
+      }))
+    }
+  }
+}
+
+fn format_waits(card: Card, artist_wait: Wait, song_wait: Wait) -> Text {
+  "{card.id} {artist_wait} {song_wait}"
 }
 
 fn State.set_station(edit self, name: Name, separation: Separation) {

@@ -58,6 +58,14 @@ fn Model.song_clears(self, caller: Caller, entry: Entry, now: Int) -> Bool {
     .all(play => now - play.minute >= @rests[Int(caller)][Int(entry.place)])
 }
 
+// Finds each wait by trying one minute after another.
+fn Model.due_line(self, caller: Caller, entry: Entry, now: Int) -> Text {
+  var artist_wait = 0, song_wait = 0
+  while not @artist_clears(caller, entry, now + artist_wait) { artist_wait += 1 }
+  while not @song_clears(caller, entry, now + song_wait) { song_wait += 1 }
+  "{entry.id.name} {artist_wait} {song_wait}"
+}
+
 // Returns the id of the card that was drawn, "done" or "refused".
 fn Model.step(edit self, step: Step, now: Int) -> Text {
   match step {
@@ -156,6 +164,14 @@ test "the state agrees with a plain list of cards and plays" (steps: List<Step>)
       expect lines == model.entries
         .filter(entry => entry.place == place)
         .map(entry => "{entry.id.name} {entry.spelling.text} | {entry.title.text}")
+
+      for caller in Caller.all {
+        expected = model.entries
+          .filter(entry => entry.place == place)
+          .map(entry => model.due_line(caller, entry, now))
+        expect state.look_up(Query { ..query, view: :waits(name(caller.name), now) })
+          == :lines(expected)
+      }
     }
   }
 }

@@ -8,6 +8,10 @@ pub type Minute = Int where -(1 << 40) <= it <= 1 << 40
 pub type Separation = Int where 0 <= it
 pub type Rest = Int where 0 <= it
 
+// The minutes until an artist or a song clears. If the clock was set back, an Int may not hold
+// them.
+pub type Wait = i128
+
 pub fn minute_of(moment: Moment) -> Minute {
   claim result * 60_000_000 <= moment.micros() < (result + 1) * 60_000_000
 
@@ -32,13 +36,20 @@ pub fn Station.rest_for(self, category: Name) -> Rest { @rests.get(category) els
 
 // `rest` is that of the category being taken from.
 pub fn Station.can_air(self, song: SongKey, rest: Rest, now: Minute) -> Bool {
-  is_clear(@last_plays.get(song.artist), @separation, now)
-    and is_clear(@song_plays.get(song), rest, now)
+  @artist_wait(song.artist, now) == 0 and @song_wait(song, rest, now) == 0
 }
 
-fn is_clear(last_play: Minute?, gap: Int, now: Minute) -> Bool {
-  minute = last_play else return true
-  now - minute >= gap
+pub fn Station.artist_wait(self, artist: ArtistKey, now: Minute) -> Wait {
+  time_left(@last_plays.get(artist), @separation, now)
+}
+
+pub fn Station.song_wait(self, song: SongKey, rest: Rest, now: Minute) -> Wait {
+  time_left(@song_plays.get(song), rest, now)
+}
+
+fn time_left(last_play: Minute?, gap: Int, now: Minute) -> Wait {
+  minute = last_play else return 0
+  if now - minute >= gap { 0 } else { i128(gap) - (now - minute) }
 }
 
 // A snapshot can have plays under two keys that are now one, so these keep the later.

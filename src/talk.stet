@@ -8,7 +8,8 @@ import ./cards { Name, format_card }
 import ./catalog
 import ./protocol { Request }
 import ./refusal { Refusal }
-import ./state { Command, Engine, Query, State }
+import ./state { Command, Engine, Query, State, View }
+import ./station { minute_of }
 import ./taking
 
 const max_line_size = 1_024
@@ -72,7 +73,7 @@ fn respond(edit connection: listener.Connection, edit station: Name?, request: R
       :rest(category, minutes) =>
         old station is some(name) and command == :set_rest(name, category, minutes)
       :change(asked) => command == asked
-      :list(_) => false
+      :list(_) | :due(_) => false
     }
   }
 
@@ -117,18 +118,25 @@ fn respond(edit connection: listener.Connection, edit station: Name?, request: R
       _ = state_machine.execute(Engine, command)
       "OK"
     }
-    :list(category) => list(edit connection, category)
+    :list(category) => list(edit connection, category, waits_on: none)
+    :due(category) => {
+      name = station else fail Refusal.no_station
+      list(edit connection, category, waits_on: name)
+    }
   }
 }
 
-// Reserves memory by the category's size, so that a small one can still be listed when memory is
-// short.
-fn list(edit connection: listener.Connection, category: Name) -> Text {
+// Lists a category's cards, or their waits on a station. It reserves memory by the category's size,
+// so that a small one can still be listed when memory is short.
+fn list(edit connection: listener.Connection, category: Name, waits_on: Name?) -> Text {
   var max_cards: Size = max_cards_unreserved
   loop {
-    match state_machine.look_up(Engine, Query { category, max_cards }) {
+    // The clock is read for each try, since the wait for memory can run into another minute.
+    view: View = if waits_on is some(name) { :waits(name, minute_of(Clock.now())) } else { :cards }
+    match state_machine.look_up(Engine, Query { category, max_cards, view }) {
       :lines(lines) => return format_listing(lines)
       :no_such_category => fail Refusal.no_such_category
+      :no_station => fail Refusal.no_station
       :too_many(count) => {
         // The margin is for cards that are added before the next try.
         max_cards = min(count + count / 4, catalog.max_cards_in_category)
