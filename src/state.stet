@@ -21,6 +21,13 @@ pub type State {
       }
     }
   }
+  claim every method {
+    every name, before in old @stations {
+      @stations.get(name) is some(after) and every song, minute in before.song_plays {
+        after.song_plays.get(song) is some(latest) and latest >= minute
+      }
+    }
+  }
 
 pub type Command =
   | set_station(name: Name, separation: Separation)
@@ -109,6 +116,30 @@ pub fn State.execute(edit self, command: Command) -> Card? fails Refusal {
       }
   }
 
+  // **Rest.** Its song has rested, and that song's play is the only one that's recorded.
+  claim if succeeds and command is :take_card(name, category, now) and result is some(card) {
+    before = (old @stations)[name]
+    after = @stations[name]
+    not is_resting(before, category, card, now)
+      and identical(after.rests, before.rests)
+      and after.song_plays.get(card.song) == now
+      and every song: SongKey {
+        song == card.song or after.song_plays.get(song) == before.song_plays.get(song)
+      }
+  }
+
+  // A station with no rest in the category gets the first card whose artist is clear.
+  claim if command is :take_card(name, category, now)
+      and (old @stations).get(name) is some(station)
+      and (old @catalog.rotations).get(category) is some(rotation)
+      and rest_in(station, category) == 0 {
+    if rotation.find_where(card => not played_too_recently(station, card, now)) is some(position) {
+      succeeds and result == rotation[position]
+    } else {
+      fails
+    }
+  }
+
   // **Rotation.** It was the first such card, and it's now last. No other card has moved.
   claim if succeeds and command is :take_card(name, category, now) and result is some(card) {
     before = (old @catalog.rotations)[category]
@@ -118,8 +149,8 @@ pub fn State.execute(edit self, command: Command) -> Card? fails Refusal {
       and differ_only_in(old @catalog, @catalog, category)
   }
 
-  // **Stations.** One gets the separation that it asks for, and keeps its plays. Only a new one can
-  // be refused.
+  // **Stations.** One gets the separation that it asks for, and keeps its plays and rests. Only a
+  // new one can be refused.
   claim if command is :set_station(name, _) {
     succeeds == ((old @stations).has(name) or old @stations.size < 1_000)
   }
@@ -130,8 +161,28 @@ pub fn State.execute(edit self, command: Command) -> Card? fails Refusal {
       and identical(@catalog, old @catalog)
       and if (old @stations).get(name) is some(before) {
         identical(after.last_plays, before.last_plays)
+          and identical(after.song_plays, before.song_plays)
+          and identical(after.rests, before.rests)
       } else {
-        after.last_plays.is_empty()
+        after.last_plays.is_empty() and after.song_plays.is_empty() and after.rests.is_empty()
+      }
+  }
+
+  // A station gets the rest that it asks for in any category that exists, and nothing else changes.
+  claim if command is :set_rest(name, category, _) {
+    succeeds == ((old @stations).has(name) and (old @catalog.rotations).has(category))
+  }
+
+  claim if succeeds and command is :set_rest(name, category, rest) {
+    before = (old @stations)[name]
+    after = @stations[name]
+    rest_in(after, category) == rest
+      and after.separation == before.separation
+      and identical(after.last_plays, before.last_plays)
+      and identical(after.song_plays, before.song_plays)
+      and identical(@catalog, old @catalog)
+      and every other: Name {
+        other == category or rest_in(after, other) == rest_in(before, other)
       }
   }
 
@@ -291,6 +342,23 @@ pub fn is_never_repeated_early(
     and (a.song.artist != b.song.artist or minutes.1 - minutes.0 >= state.stations[name].separation)
 }
 
+// Nor does it get the same song, on any card, until the second category's rest has passed.
+pub fn is_song_never_repeated_early(
+  take state: State,
+  name: Name,
+  categories: (Name, Name),
+  minutes: (Minute, Minute),
+  between: Command,
+) -> Bool {
+  claim result
+
+  first = state.execute(:take_card(name, categories.0, minutes.0)) catch _ { return true }
+  _ = state.execute(between) catch _ { none }
+  second = state.execute(:take_card(name, categories.1, minutes.1)) catch _ { return true }
+  rest = state.stations[name].rests.get(categories.1) else 0
+  first is some(a) and second is some(b) and (a.song != b.song or minutes.1 - minutes.0 >= rest)
+}
+
 // ## Snapshots
 
 // A snapshot is the commands that would set the state up again, and each station's plays.
@@ -323,6 +391,15 @@ pub State is state_machine.InRows {
     // **New builds.** A saved play counts under this build's key, and a saved card gets its keys.
     claim if row is :play(name, artist, minute) {
       @stations[name].last_plays.get(key_of(Text(artist))) is some(latest) and latest >= minute
+    }
+
+    claim if row is :song_play(name, song, minute) {
+      @stations[name].song_plays.get(song_of(Text(song.artist), Text(song.title))) is some(latest)
+        and latest >= minute
+    }
+
+    claim if row is :command(:set_rest(name, category, rest)) {
+      rest_in(@stations[name], category) == rest
     }
 
     claim if row is :command(:add_card(category, saved)) {

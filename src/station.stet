@@ -25,6 +25,10 @@ pub type Station {
   pub readonly last_plays: Map<ArtistKey, Minute> = Map(),
   pub readonly song_plays: Map<SongKey, Minute> = Map(),
 }
+  // A play of a song is a play of its artist too, so a rest of 0 holds nothing back by itself.
+  claim every song, minute in @song_plays {
+    @last_plays.get(song.artist) is some(latest) and latest >= minute
+  }
 
 pub fn Station.new(separation: Separation) -> Station { Station { separation } }
 
