@@ -271,28 +271,53 @@ pub fn State.precheck(self, command: Command) fails Refusal {
   if command is :take_card(station, category, now) { _ = @next_position(station, category, now) }
 }
 
+// The minutes from now until a gap after a play is over.
+spec fn minutes_left(last_play: Minute?, gap: Int, now: Int) -> Int {
+  if last_play is some(minute) { max(minute + gap - now, 0) } else { 0 }
+}
+
 pub fn State.look_up(self, query: Query) -> Listing {
+  claim never panics
+
+  // **Due.** There's a line for each card, in order, with that card's waits.
+  claim if query.view is :waits(name, now)
+      and @stations.get(name) is some(station)
+      and @catalog.rotations.get(query.category) is some(rotation)
+      and rotation.size <= query.max_cards {
+    result is :lines(lines) and lines.size == rotation.size and every i, card in rotation {
+      lines[i] == format_waits(card, waits_of(station, query.category, card, now))
+    }
+  }
+
   rotation = @catalog.rotations.get(query.category) else return :no_such_category
   if rotation.size > query.max_cards { return :too_many(rotation.size) }
   match query.view {
     :cards => :lines(rotation.map(card => format_card(card)))
     :waits(name, now) => {
       station = @stations.get(name) else return :no_station
-      rest = station.rest_for(query.category)
-      :lines(rotation.map(card => {
-        format_waits(
-          card,
-          station.artist_wait(card.song.artist, now),
-          station.song_wait(card.song, rest, now),
-        )
-      }))
+      :lines(rotation.map(card => format_waits(card, waits_of(station, query.category, card, now))))
     }
   }
 }
 
-fn format_waits(card: Card, artist_wait: Wait, song_wait: Wait) -> Text {
-  "{card.id} {artist_wait} {song_wait}"
+data Waits { artist: Wait, song: Wait }
+
+fn waits_of(station: Station, category: Name, card: Card, now: Minute) -> Waits {
+  claim result.artist
+    == minutes_left(station.last_plays.get(card.song.artist), station.separation, now)
+  claim result.song
+    == minutes_left(station.song_plays.get(card.song), rest_in(station, category), now)
+
+  // Both are 0 for exactly the cards that a take may give.
+  claim (result.artist == 0 and result.song == 0) == may_air(station, category, card, now)
+
+  Waits {
+    artist: station.artist_wait(card.song.artist, now),
+    song: station.song_wait(card.song, station.rest_for(category), now),
+  }
 }
+
+fn format_waits(card: Card, waits: Waits) -> Text { "{card.id} {waits.artist} {waits.song}" }
 
 fn State.set_station(edit self, name: Name, separation: Separation) {
   if edit @stations.get(name) is some(station) { return station.set_separation(separation) }

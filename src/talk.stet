@@ -81,6 +81,15 @@ fn respond(edit connection: listener.Connection, edit station: Name?, request: R
     request == :take_card(category, timeout)
   }
 
+  // `DUE` is for this connection's station.
+  claim before list(_, category, waits_on) {
+    if waits_on is some(name) {
+      request == :due(category) and old station == name
+    } else {
+      request == :list(category)
+    }
+  }
+
   // A change is confirmed only once the engine has saved it, and a card that's taken is reported.
   claim if request is :station(_, _) | :rest(_, _) | :change(_) {
     succeeds == (state_machine.execute returned _) and (fails or result == "OK")
@@ -129,6 +138,15 @@ fn respond(edit connection: listener.Connection, edit station: Name?, request: R
 // Lists a category's cards, or their waits on a station. It reserves memory by the category's size,
 // so that a small one can still be listed when memory is short.
 fn list(edit connection: listener.Connection, category: Name, waits_on: Name?) -> Text {
+  // Waits are asked for in the minute that the clock last showed.
+  claim before state_machine.look_up<State, Command, Query>(_, query) {
+    query.category == category and match query.view {
+      :cards => waits_on is none
+      :waits(name, minute) =>
+        waits_on == name and last Clock.now returned moment and minute == minute_of(moment)
+    }
+  }
+
   var max_cards: Size = max_cards_unreserved
   loop {
     // The clock is read for each try, since the wait for memory can run into another minute.
