@@ -47,12 +47,15 @@ class Client:
         reply = self.receive()
         assert reply == expected, f"{request} got {reply}"
 
-    def rotation(self, category):
-        self.send(f"LIST {category}")
+    def listing(self, request):
+        self.send(request)
         reply = self.receive()
-        assert reply.startswith("OK "), f"LIST {category} got {reply}"
+        assert reply.startswith("OK "), f"{request} got {reply}"
         count = int(reply.removeprefix("OK "))
-        return [self.receive().split()[0] for _ in range(count)]
+        return [self.receive() for _ in range(count)]
+
+    def rotation(self, category):
+        return [line.split()[0] for line in self.listing(f"LIST {category}")]
 
 
 def confirmed_changes_survive_a_kill():
@@ -120,8 +123,9 @@ def card_id(number):
 
 
 def the_largest_catalog_works():
-    # U+FDFA stands for 18 characters, so this artist has the longest key.
-    artist, title = "\ufdfa" * 66 + "aa", "t" * 200
+    # U+FDFA stands for 18 characters, so this artist has the longest key, and so do c0's titles.
+    artist = "\ufdfa" * 66 + "aa"
+    titles = ["\ufdfa" * 66 + "tt"] + ["t" * 200] * 9
     with Server("largest") as server:
         director = Client()
         for category in range(11):
@@ -131,7 +135,8 @@ def the_largest_catalog_works():
         loaders = [Client() for _ in range(200)]
         for first in range(0, 100_000, len(loaders)):
             for number, loader in enumerate(loaders, first):
-                loader.send(f"ADD c{number // 10_000} {card_id(number)} {artist} | {title}")
+                category = number // 10_000
+                loader.send(f"ADD c{category} {card_id(number)} {artist} | {titles[category]}")
             assert all(loader.receive() == "OK" for loader in loaders)
             if first + len(loaders) == 10_000:
                 director.expect("ADD c0 extra Cher | Believe", "ERR full")
@@ -141,11 +146,19 @@ def the_largest_catalog_works():
         before = director.rotation("c0")
         assert sorted(before) == [card_id(n) for n in range(10_000)] and before[-1] == card_id(0)
 
-        # After one take, every try has to look at a whole category.
-        director.expect("STATION wxyz 60", "OK")
-        director.expect("TAKE c0", f"CARD {before[0]} {artist} | {title}")
+        # After a take of each song, every try has to look at a whole category.
+        director.expect("STATION wxyz 0", "OK")
+        director.expect("TAKE c1", f"CARD {director.rotation('c1')[0]} {artist} | {titles[1]}")
+        first_minute = int(time.time() // 60)
+        director.expect("TAKE c0", f"CARD {before[0]} {artist} | {titles[0]}")
         for category, loader in enumerate(loaders[:10]):
             loader.expect(f"STATION wxyz 60\nTAKE c{category} 2", "OK")
+        assert all(loader.receive() == "TIMEOUT" for loader in loaders[:10])
+
+        # With no separation, they have to look up each card's song as well.
+        director.expect("STATION wxyz 0", "OK")
+        for category, loader in enumerate(loaders[:10]):
+            loader.expect(f"REST c{category} 1440\nTAKE c{category} 2", "OK")
         assert all(loader.receive() == "TIMEOUT" for loader in loaders[:10])
         server.stop()
 
@@ -154,6 +167,11 @@ def the_largest_catalog_works():
         assert client.rotation("c0") == before[1:] + before[:1]
         client.expect("STATION wxyz 60", "OK")
         client.expect("TAKE c9 0", "TIMEOUT")
+
+        due = client.listing("DUE c0")
+        passed = 60 - int(due[0].split()[1])
+        assert 0 <= passed <= time.time() // 60 - first_minute
+        assert due == [f"{card} {60 - passed} {1440 - passed}" for card in before[1:] + before[:1]]
 
 
 def a_category_is_listed_whole_while_it_grows():
@@ -172,7 +190,8 @@ def a_category_is_listed_whole_while_it_grows():
 def cards_can_be_removed_when_memory_is_short():
     label = "x" * 200
     with Server("memory", STET_MEMORY="64M") as server:
-        director = Client()
+        director, station = Client(), Client()
+        station.expect("STATION wxyz 60", "OK")
         for category in range(10):
             director.expect(f"CATEGORY c{category}", "OK")
 
@@ -196,6 +215,7 @@ def cards_can_be_removed_when_memory_is_short():
             if set(replies) != {"OK"}:
                 break
         assert set(replies) - {"OK"} == {"ERR unavailable"}
+        station.expect("REST c0 180", "ERR unavailable")
         director.expect(f"REMOVE {added.pop()}", "OK")
 
         # It takes a listing to find out what can be removed. The loaders hold half of that 2 MB.
@@ -203,12 +223,14 @@ def cards_can_be_removed_when_memory_is_short():
             loader.socket.shutdown(socket.SHUT_RDWR)
         for category, cards in small.items():
             assert director.rotation(category) == cards
+            assert station.listing(f"DUE {category}") == [f"{card} 0 0" for card in cards]
         director.expect("LIST missing", "ERR no_such_category")
 
         # A large listing waits 30 seconds for memory, unless its client has stopped sending.
-        director.send("LIST c0")
-        director.socket.shutdown(socket.SHUT_WR)
-        assert director.receive() == "ERR unavailable"
+        for client, request in [(director, "LIST c0"), (station, "DUE c0")]:
+            client.send(request)
+            client.socket.shutdown(socket.SHUT_WR)
+            assert client.receive() == "ERR unavailable"
         server.stop()
 
     with Server("memory"):
