@@ -1,7 +1,8 @@
 # Notes
 
 ## Open questions about the spec
-None.
+- **Which earlier plays follow a card that's edited?** The ticket doesn't say, but the card is still the same recording, so if none did, it could air again at once, against rules 1 and 8. Plays are kept by song and not by card, so those of the song that the card named follow it, even if they were of another card with the same artist and title. That's right if both had the same mistake. If the card was really another song, it and its new artist wait out a play that they never had. Telling the two apart would take a record of each card's plays, and would let a song repeat when only one of two such cards has been corrected.
+- **Should the wrong artist be cleared by an edit?** It isn't, since other cards may still have the same mistake. So after a play of "ABBA | Believe" is corrected to Cher, both ABBA and Cher wait out the separation.
 
 ## Rules that must always hold
 1. My station is never given an artist that it played less than its separation time ago, under any spelling that README.md's rule counts as that artist. Exactly that many minutes is enough.
@@ -14,6 +15,9 @@ None.
 8. My station is never given a song that it played less than its rest for that category ago, under any card name, from any category, or after a restart. Exactly that many minutes is enough.
 9. `DUE` shows `0 0` for exactly the cards that can air on my station.
 10. A rest never lets an artist repeat early, or lets anyone pass me in line.
+11. An edit never moves, loses or doubles a card, and never changes another card's artist or title.
+12. A card has both its old artist and title, or both its new ones, even after a crash.
+13. Rules 1 and 8 hold through an edit. A card that my station played counts as played under its new artist and title too.
 
 ## Other rules
 - There's no sign-in, so anyone who can reach the port may speak for any station and change any category. Cards, separations and rests are set over the protocol.
@@ -26,14 +30,16 @@ None.
 - A symbol that's a compatibility form of letters counts as those letters. So "№ 1" is "No. 1", and "ABBA™" is "ABBA TM" and not "ABBA".
 - The Greek iota subscript (U+0345) counts as the letter ι, and not as an accent. The capital of "ᾳ" is "ΑΙ", so rule 7 keeps those one artist.
 - A station's separation covers all categories and all of its connections, and a new one applies to its earlier plays too.
+- An edit carries over no play of the old artist's other songs. So if "Blondei | Call Me" was played, correcting only "Blondei | Atomic" lets that air, and correcting "Call Me" holds both back.
+- A play that was saved with no title could have been of any of its artist's cards. While it's that artist's latest on a station, it counts for the new artist of any of them that's edited.
 - `DUE` is for the minute in which the server reads the rotation, which is after any wait for memory. Its numbers are exact, so one can be a little over the largest rest or separation if the clock was set back.
 - A station arrives when the server gets to its `TAKE`, which is after that connection's earlier requests have been answered.
-- The station at the front is served as soon as the minute comes, or within a second of a new card, a shorter separation or a shorter rest. On an empty category it waits for a card.
+- The station at the front is served as soon as the minute comes, or within a second of a new or edited card, a shorter separation or a shorter rest. On an empty category it waits for a card.
 - `TAKE` with 0 seconds never waits, so it gets `TIMEOUT` if anyone is ahead, even a station whose take is just being saved. A take that's already being saved when its time runs out still gets its card.
 - A waiting station that closes its connection, or just its sending side, leaves the line and gets no reply. A `TAKE` that needn't wait is carried out even if its station has already closed.
 - Each reply is sent as soon as it's ready, even if more requests have arrived. If a client sends several and disconnects without reading, the later ones may not be carried out.
 - A shutdown sends `ERR unavailable` to every station that's waiting. Places in line don't survive a restart.
 - A `STATION` that gets an `ERR` leaves the connection speaking for the station that it did before, if any.
-- When memory is short, `REMOVE` is the only change that's accepted, so takes and `REST` get `ERR unavailable` too. `LIST` and `DUE` still work if the listing, at about 2.5 KB a card, fits in about a twentieth of the memory limit along with the open connections. Otherwise they wait up to 30 seconds, and then get the same. `STATION` is a change, so only a connection that already has a station can use `DUE` then.
+- When memory is short, `REMOVE` is the only change that's accepted, so takes, `REST` and `EDIT` get `ERR unavailable` too. `LIST` and `DUE` still work if the listing, at about 2.5 KB a card, fits in about a twentieth of the memory limit along with the open connections. Otherwise they wait up to 30 seconds, and then get the same. `STATION` is a change, so only a connection that already has a station can use `DUE` then.
 - Stations and categories can't be removed.
 - A connection is closed after 24 hours of silence between requests, or if a line takes over 30 seconds to arrive. Waiting for a card doesn't count as silence.
