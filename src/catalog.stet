@@ -80,6 +80,14 @@ pub fn Catalog.remove_card(edit self, id: Name) -> Card {
   rotation.remove(position)
 }
 
+// Puts a card in the place of the one that has its id, and returns that one.
+pub fn Catalog.replace_card(edit self, card: Card) -> Card {
+  home = @homes.get(card.id) else fail Refusal.no_such_card
+  edit rotation = @rotations.get(home) else panic("a card's category exists")
+  position = rotation.find_where(each => each.id == card.id) else panic("a card is in its category")
+  replace(edit rotation[position], card)
+}
+
 // Moves the card at a position to the back of its category, and returns it.
 pub fn Catalog.send_to_back(edit self, category: Name, position: Size) -> Card {
   require @rotations.get(category) is some(cards) and position < cards.size

@@ -841,3 +841,109 @@ test "whatever fails, a rest and a play that were confirmed keep the song from r
     }
   })
 }
+
+// ## Edits
+
+test "an edit needs no station, and corrects a card where it stands" {
+  with_server(() => {
+    set_up(["CATEGORY hits", "ADD hits a1 ABBA | Waterloo", "ADD hits b1 Blondei | Call Me"])
+    set_up(["ADD hits c1 Cher | Believe", "EDIT b1 Blondie | Call Me"])
+    expect send("director", "LIST hits")
+      == "OK 3\na1 ABBA | Waterloo\nb1 Blondie | Call Me\nc1 Cher | Believe"
+    sign_on("wxyz", 60)
+    expect send("wxyz", "TAKE hits 0") == "CARD a1 ABBA | Waterloo"
+    expect send("wxyz", "TAKE hits 0") == "CARD b1 Blondie | Call Me"
+  })
+}
+
+test "an edit changes no other card, and may repeat what any card says" {
+  with_server(() => {
+    set_up(["CATEGORY hits", "ADD hits b1 Blondei | Call Me", "ADD hits b2 Blondei | Atomic"])
+    set_up([
+      "CATEGORY gold",
+      "EDIT b1 Blondie | Call Me | Live",
+      "EDIT b1 Blondie | Call Me | Live",
+    ])
+    expect send("director", "LIST hits") == "OK 2\nb1 Blondie | Call Me | Live\nb2 Blondei | Atomic"
+    set_up(["EDIT b2 Blondie | Call Me | Live", "MOVE b2 gold"])
+    expect send("director", "LIST gold") == "OK 1\nb2 Blondie | Call Me | Live"
+  })
+}
+
+test "EDIT needs its arguments, and then a card" {
+  with_server(() => {
+    set_up(["CATEGORY hits", "ADD hits a1 ABBA | Waterloo"])
+    malformed: List<Text> = [
+      "EDIT",
+      "EDIT a1",
+      "EDIT a1 ABBA",
+      "EDIT a1 ABBA |",
+      "EDIT a1 | SOS",
+      "EDIT none ABBA",
+      "EDIT a1 ABBA | {"t".repeat(201)}",
+    ]
+    for request in malformed { expect send("director", request) == "ERR bad_arguments" }
+    for request in ["EDIT none ABBA | SOS", "EDIT A1 ABBA | SOS"] {
+      expect send("director", request) == "ERR no_such_card"
+    }
+
+    expect send("director", "LIST hits") == "OK 1\na1 ABBA | Waterloo"
+    set_up(["REMOVE a1"])
+    expect send("director", "EDIT a1 ABBA | SOS") == "ERR no_such_card"
+  })
+}
+
+test "an edit that lets a card air serves the station at the front within a second" {
+  delay = 250ms * each(0..4)
+  with_server(() => {
+    set_up(["CATEGORY hits", "ADD hits a1 ABBA | Waterloo", "ADD hits c1 ABBA | Believe"])
+    sign_on("wxyz", 60)
+    expect_takes("wxyz", "hits", "a1")
+    expect send("wxyz", "TAKE hits") == ""
+    wait(delay)
+    set_up(["EDIT c1 Cher | Believe"])
+    edited_at = checkpoint().at - 100  // write_bytes returns 100 ms after the reply.
+    expect receive("wxyz") == "CARD c1 Cher | Believe"
+    expect checkpoint().at - 100 <= edited_at + 1_000
+  })
+}
+
+test "an edit survives a kill, and then a shutdown" {
+  with_server(() => {
+    set_up(["CATEGORY hits", "ADD hits b1 Blondei | Cal Me", "ADD hits c1 Cher | Believe"])
+    set_up(["EDIT b1 Blondie | Call Me"])
+    for connection in ["killed", "stopped"] {
+      if connection == "killed" { kill() } else { send_sigterm() }
+      start([])
+      expect send(connection, "LIST hits") == "OK 2\nb1 Blondie | Call Me\nc1 Cher | Believe"
+    }
+  })
+}
+
+test "an EDIT that can't be saved changes nothing" {
+  with_server(() => {
+    set_up(["CATEGORY hits", "ADD hits b1 Blondei | Cal Me"])
+    set_disk_fault(:full)
+    expect write_bytes("director", "EDIT b1 Blondie | Call Me\n", 1m).bytes() == "ERR unavailable\n"
+
+    set_disk_fault(:ok)
+    wait(1m)
+    expect send("director", "LIST hits") == "OK 1\nb1 Blondei | Cal Me"
+  })
+}
+
+test "whatever fails, an edit happens whole or not at all, and its reply is true" {
+  with_server(() => {
+    set_up(["CATEGORY hits", "ADD hits b1 Blondei | Cal Me", "ADD hits c1 Cher | Believe"])
+    reply = simulate(() => send("director", "EDIT b1 Blondie | Call Me"))
+
+    wait(1m)
+    listing = send("auditor", "LIST hits")
+    if listing == "OK 2\nb1 Blondie | Call Me\nc1 Cher | Believe" {
+      expect reply is "OK" | "ERR unconfirmed" | ""
+    } else {
+      expect reply is "ERR unavailable" | "ERR unconfirmed" | ""
+      expect listing == "OK 2\nb1 Blondei | Cal Me\nc1 Cher | Believe"
+    }
+  })
+}

@@ -44,6 +44,10 @@ pub fn parse(line: [u8]) -> Request {
       if line.utf8() is none { fail Refusal.bad_arguments }
       :change(:add_card(parse_name(category), parse_card(card)))
     }
+    "EDIT" => {
+      if line.utf8() is none { fail Refusal.bad_arguments }
+      :change(:edit_card(parse_card(rest)))
+    }
     "MOVE" => {
       (id, category) = first_word(rest)
       :change(:move_card(parse_name(id), parse_name(category)))

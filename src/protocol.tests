@@ -28,6 +28,7 @@ test "names and numbers are read exactly as they were sent" (a: Name, b: Name, c
   expect parse("REST {a} {count}") == :rest(a, count)
   expect parse("CATEGORY {a}") == :change(:add_category(a))
   expect parse("ADD {a} {b} ABBA | SOS") == :change(:add_card(a, Card(b, "ABBA", "SOS")))
+  expect parse("EDIT {a} ABBA | SOS") == :change(:edit_card(Card(a, "ABBA", "SOS")))
   expect parse("MOVE {a} {b}") == :change(:move_card(a, b))
   expect parse("REMOVE {a}") == :change(:remove_card(a))
   expect parse("LIST {a}") == :list(a)
@@ -70,10 +71,33 @@ test "a name has up to 64 bytes, and a label up to 200, in UTF-8" {
   expect parse(concat(["ADD hits b1 Bj", [0xf6], "rk | Hunter"])) fails :bad_arguments
 }
 
+fn parsed_card(line: [u8]) -> Card? {
+  request = parse(line) catch :bad_arguments { return none }
+  match request {
+    :change(:add_card(_, card)) | :change(:edit_card(card)) => card
+    else => panic("it has no card")
+  }
+}
+
+fn is_read_as_in_add(card: [u8]) -> Bool {
+  parsed_card(concat(["EDIT ", card])) == parsed_card(concat(["ADD hits ", card]))
+}
+
+test "EDIT reads any card as ADD does" (id: Name, artist: Text, title: Text) {
+  expect is_read_as_in_add("{id} {artist} | {title}")
+}
+
+test "EDIT has ADD's limits" {
+  (id, artist, title) =
+    ("n".repeat(each(64, 65)), "a".repeat(each(200, 201)), "t".repeat(each(200, 201)))
+  expect is_read_as_in_add("{id} {artist} | {title}")
+  expect is_read_as_in_add(concat(["b1 Bj", [0xf6], "rk | Hunter"]))
+}
+
 test "any line is parsed or refused" (verb_number: u8, rest: List<u8>) {
   verbs = [
     "STATION wxyz", "TAKE hits", "CATEGORY", "ADD hits", "MOVE a1", "REMOVE", "LIST", "REST hits",
-    "DUE",
+    "DUE", "EDIT a1",
   ]
   _ = parse(concat([verbs[verb_number % verbs.size], " ", rest])) catch reason {
     expect reason == :bad_arguments

@@ -37,6 +37,7 @@ pub type Command =
   | move_card(id: Name, category: Name)
   | remove_card(id: Name)
   | set_rest(station: Name, category: Name, rest: Rest)
+  | edit_card(card: Card)
 
 pub Command is Bytes { is_saved = true }
 
@@ -73,7 +74,7 @@ spec fn has_card_for(state: State, name: Name, category: Name, now: Int) -> Bool
 spec fn names_station(command: Command, name: Name) -> Bool {
   match command {
     :set_station(named, _) | :take_card(named, _, _) | :set_rest(named, _, _) => named == name
-    :add_category(_) | :add_card(_, _) | :move_card(_, _) | :remove_card(_) => false
+    :add_category(_) | :add_card(_, _) | :move_card(_, _) | :remove_card(_) | :edit_card(_) => false
   }
 }
 
@@ -204,6 +205,7 @@ pub fn State.execute(edit self, command: Command) -> Card? fails Refusal {
       == ((old @catalog.homes).get(id) is some(home)
         and (home == category or has_room(old @catalog, category)))
     :remove_card(id) => succeeds == (old @catalog.homes).has(id)
+    :edit_card(card) => succeeds == (old @catalog.homes).has(card.id)
     :set_station(_, _) | :take_card(_, _, _) | :set_rest(_, _, _) => true
   }
 
@@ -255,6 +257,7 @@ pub fn State.execute(edit self, command: Command) -> Card? fails Refusal {
     :move_card(id, category) => @catalog.move_card(id, category)
     :remove_card(id) => _ = @catalog.remove_card(id)
     :set_rest(station, category, rest) => @set_rest(station, category, rest)
+    :edit_card(card) => _ = @catalog.replace_card(card)
   }
 
   none

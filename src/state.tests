@@ -27,6 +27,7 @@ type Step =
   | separate(Caller, Minutes)
   | rest(Caller, Place, Minutes)
   | add(Place, Id, Spelling, Title)
+  | correct(Id, Spelling, Title)
   | move(Id, Place)
   | remove(Id)
   | draw(Caller, Place)
@@ -74,6 +75,10 @@ fn Model.step(edit self, step: Step, now: Int) -> Text {
     :add(place, id, spelling, title) => {
       if @entries.any(entry => entry.id == id) { return "refused" }
       @entries.push(Entry { id, spelling, title, place })
+    }
+    :correct(id, spelling, title) => {
+      edit entry = @entries.first_where(each => each.id == id) else return "refused"
+      entry = Entry { ..entry, spelling, title }
     }
     :move(id, place) => {
       at = @entries.find_where(entry => entry.id == id) else return "refused"
@@ -125,6 +130,7 @@ fn State.step(edit self, step: Step, now: Minute) -> Text {
     :rest(caller, place, minutes) => @run(:set_rest(name(caller.name), name(place.name), minutes))
     :add(place, id, spelling, title) =>
       @run(:add_card(name(place.name), card(id.name, spelling.text, title.text)))
+    :correct(id, spelling, title) => @run(:edit_card(card(id.name, spelling.text, title.text)))
     :move(id, place) => @run(:move_card(name(id.name), name(place.name)))
     :remove(id) => @run(:remove_card(name(id.name)))
     :draw(caller, place) => @run(:take_card(name(caller.name), name(place.name), now))
@@ -251,6 +257,7 @@ test "there's room for exactly 1,000 stations and 1,000 categories" {
 test may_grow {
   :remove_card("a1")                    => false
   :add_card("hits", card("a1", "ABBA")) => true
+  :edit_card(card("a1", "ABBA"))        => true
   :add_category("hits")                 => true
   :move_card("a1", "hits")              => true
   :set_station("wxyz", 60)              => true
