@@ -947,3 +947,96 @@ test "whatever fails, an edit happens whole or not at all, and its reply is true
     }
   })
 }
+
+test "a card that was played holds back its corrected artist, and its old one" {
+  with_server(() => {
+    set_up(["CATEGORY hits", "ADD hits b1 Blondei | Call Me", "ADD hits b2 Blondei | Atomic"])
+    set_up(["ADD hits b3 Blondie | Rapture"])
+    for station in ["wxyz", "kabc"] { sign_on(station, 60) }
+    set_clock(9, 0)
+    expect_takes("wxyz", "hits", "b1")
+    set_clock(9, 59)
+    set_up(["EDIT b1 Blondie | Call Me"])
+    expect_due("wxyz", "hits", "OK 3, b2 1 0, b3 1 0, b1 1 0")
+    expect_due("kabc", "hits", "OK 3, b2 0 0, b3 0 0, b1 0 0")
+    expect_takes("wxyz", "hits", "TIMEOUT")
+    set_clock(10, 0)
+    expect_takes("wxyz", "hits", "b2 b3 TIMEOUT")
+  })
+}
+
+test "a song keeps resting on every station through edits, a kill and a shutdown" {
+  with_server(() => {
+    set_up(["CATEGORY hits", "ADD hits b1 Blondei | Cal Me"])
+    for i, station in ["wxyz", "kabc"] {
+      set_up(["STATION {station} 60", "REST hits 180"])
+      set_clock(9, 10 * i)
+      expect_takes("director", "hits", "b1")
+    }
+
+    set_up(["EDIT b1 Blondei | Call Me", "EDIT b1 Blondie | Call Me"])
+    for connection in ["killed", "stopped"] {
+      if connection == "killed" { kill() } else { send_sigterm() }
+      start([])
+      set_clock(10, 0)
+      expect send(connection, "STATION wxyz 60") == "OK"
+      expect_due(connection, "hits", "OK 1, b1 0 120")
+      expect_takes(connection, "hits", "TIMEOUT")
+      expect send(connection, "STATION kabc 60") == "OK"
+      expect_due(connection, "hits", "OK 1, b1 10 130")
+    }
+  })
+}
+
+test "an edit never makes a play look older" {
+  with_server(() => {
+    set_up(["CATEGORY hits", "ADD hits b1 Blondei | Call Me", "ADD hits b2 Blondie | Call Me"])
+    set_up(["STATION wxyz 60", "REST hits 180"])
+    for i, id in ["b1", "b2"] {
+      set_clock(9, 30 * i)
+      expect_takes("director", "hits", id)
+    }
+
+    set_up(["EDIT b1 Blondie | Call Me"])
+    expect_due("director", "hits", "OK 2, b1 60 180, b2 60 180")
+  })
+}
+
+test "a song's play follows any of its cards that's edited, but not its artist's other cards" {
+  with_server(() => {
+    set_up(["CATEGORY hits", "ADD hits b1 Blondei | Call Me", "CATEGORY gold"])
+    set_up(["ADD gold b2 Blondei | Call Me", "ADD gold b3 Blondei | Atomic"])
+    set_up(["STATION wxyz 60", "REST gold 180"])
+    expect_takes("director", "hits", "b1")
+    set_up(["REMOVE b1", "EDIT b3 Blondie | Atomic"])
+    expect_due("director", "gold", "OK 2, b2 60 180, b3 0 0")
+    set_up(["EDIT b2 Blondie | Call Me"])
+    expect_due("director", "gold", "OK 2, b2 60 180, b3 60 0")
+  })
+}
+
+test "a card that's edited while a station takes it twice at once is given once, and whole" {
+  with_server(() => {
+    set_up(["CATEGORY hits", "ADD hits b1 Blondei | Cal Me"])
+    for i in 0..2 { expect send("studio-{i}", "STATION wxyz 60") == "OK" }
+    replies = simulate(only: [], () => tasks.map_index(3, i => {
+      if i == 2 { return send("director", "EDIT b1 Blondie | Call Me") }
+      write_bytes("studio-{i}", "TAKE hits 3\n", 5s).bytes().utf8_lossy().trim_end()
+    }))
+
+    expect replies.sorted() == ["CARD b1 Blondei | Cal Me", "OK", "TIMEOUT"]
+      or replies.sorted() == ["CARD b1 Blondie | Call Me", "OK", "TIMEOUT"]
+  })
+}
+
+test "whatever fails during an edit, a card that was played doesn't repeat" {
+  with_server(() => {
+    set_up(["CATEGORY hits", "ADD hits b1 Blondei | Cal Me", "STATION wxyz 10000"])
+    expect_takes("director", "hits", "b1")
+    _ = simulate(() => send("director", "EDIT b1 Blondie | Call Me"))
+
+    wait(1m)
+    expect send("again", "STATION wxyz 10000") == "OK"
+    expect_takes("again", "hits", "TIMEOUT")
+  })
+}

@@ -257,7 +257,7 @@ pub fn State.execute(edit self, command: Command) -> Card? fails Refusal {
     :move_card(id, category) => @catalog.move_card(id, category)
     :remove_card(id) => _ = @catalog.remove_card(id)
     :set_rest(station, category, rest) => @set_rest(station, category, rest)
-    :edit_card(card) => _ = @catalog.replace_card(card)
+    :edit_card(card) => @edit_card(card)
   }
 
   none
@@ -349,6 +349,12 @@ fn State.take_card(edit self, name: Name, category: Name, now: Minute) -> Card {
   edit station = @stations.get(name) else panic("a position was found for this station")
   station.record_play(card.song, now)
   card
+}
+
+// The card is still the same recording, so its plays have to follow it, or it could repeat at once.
+fn State.edit_card(edit self, card: Card) {
+  before = @catalog.replace_card(card)
+  for _, edit station in @stations { station.carry_play(before.song, card.song) }
 }
 
 // **No repeats.** Whatever command comes between two of a station's takes, it gets the same artist

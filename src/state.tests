@@ -78,6 +78,13 @@ fn Model.step(edit self, step: Step, now: Int) -> Text {
     }
     :correct(id, spelling, title) => {
       edit entry = @entries.first_where(each => each.id == id) else return "refused"
+      played = @plays.filter(
+        play => play.artist == entry.spelling.artist and play.song == entry.title.song
+      )
+      for play in played {
+        @plays.push_unique(Play { ..play, artist: spelling.artist, song: title.song })
+      }
+
       entry = Entry { ..entry, spelling, title }
     }
     :move(id, place) => {

@@ -56,7 +56,13 @@ fn time_left(last_play: Minute?, gap: Int, now: Minute) -> Wait {
   if now - minute >= gap { 0 } else { i128(gap) - (now - minute) }
 }
 
-// A snapshot can have plays under two keys that are now one, so these keep the later.
+// Counts a song's play under its corrected name too. It still counts under the old one, since other
+// cards may have the same mistake.
+pub fn Station.carry_play(edit self, from: SongKey, to: SongKey) {
+  if @song_plays.get(from) is some(minute) { @record_play(to, minute) }
+}
+
+// An edit or a snapshot can bring two plays under one key, so these keep the later.
 pub fn Station.record_play(edit self, song: SongKey, minute: Minute) {
   @record_artist_play(song.artist, minute)
   @song_plays[song] = max(minute, @song_plays.get(song) else minute)
