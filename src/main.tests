@@ -1040,3 +1040,28 @@ test "whatever fails during an edit, a card that was played doesn't repeat" {
     expect_takes("again", "hits", "TIMEOUT")
   })
 }
+
+test "a play that was saved with no title follows its artist's cards through edits" {
+  with_old_data(() => {
+    move_clock(30m)
+    set_up(["STATION wxyz 60", "REST hits 180"])
+    for artist in ["Stonewal Jackson", "Stonewall Jackson"] {
+      set_up(["EDIT a1 {artist} | Waterloo"])
+      expect_due("director", "hits", "OK 1, a1 30 0")
+    }
+
+    expect_takes("director", "hits", "TIMEOUT")
+    move_clock(30m)
+    expect_takes("director", "hits", "a1")
+  })
+}
+
+test "a play with no title no longer follows a card once its artist has aired again" {
+  with_old_data(() => {
+    move_clock(60m)
+    set_up(["STATION wxyz 60", "ADD hits c1 ABBA | Believe"])
+    expect_takes("director", "hits", "a1 TIMEOUT")
+    set_up(["EDIT c1 Cher | Believe"])
+    expect_takes("director", "hits", "c1")
+  })
+}

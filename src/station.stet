@@ -60,6 +60,15 @@ fn time_left(last_play: Minute?, gap: Int, now: Minute) -> Wait {
 // cards may have the same mistake.
 pub fn Station.carry_play(edit self, from: SongKey, to: SongKey) {
   if @song_plays.get(from) is some(minute) { @record_play(to, minute) }
+  if @untitled_play(from.artist) is some(minute) { @record_artist_play(to.artist, minute) }
+}
+
+// The artist's latest play, if no song accounts for it. A build from before rests saved it, and it
+// could have been of any of the artist's cards.
+fn Station.untitled_play(self, artist: ArtistKey) -> Minute? {
+  latest = try @last_plays.get(artist)
+  has_title = @song_plays.any((song, minute) => minute == latest and song.artist == artist)
+  if has_title { none } else { latest }
 }
 
 // An edit or a snapshot can bring two plays under one key, so these keep the later.
