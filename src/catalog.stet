@@ -82,6 +82,10 @@ pub fn Catalog.remove_card(edit self, id: Name) -> Card {
 
 // Puts a card in the place of the one that has its id, and returns that one.
 pub fn Catalog.replace_card(edit self, card: Card) -> Card {
+  claim identical(@homes, old @homes)
+  claim if fails { identical(self, old self) }
+  claim never panics
+
   home = @homes.get(card.id) else fail Refusal.no_such_card
   edit rotation = @rotations.get(home) else panic("a card's category exists")
   position = rotation.find_where(each => each.id == card.id) else panic("a card is in its category")

@@ -5,7 +5,7 @@ import server/state_machine
 import ./cards { ArtistKey, Card, Name, SongKey, format_card, key_of, song_of }
 import ./catalog { Catalog }
 import ./refusal { Refusal }
-import ./station { Minute, Rest, Separation, Station, Wait }
+import ./station { Minute, Rest, Separation, Station, Wait, has_carried_play }
 
 const max_stations = 1_000
 
@@ -187,9 +187,11 @@ pub fn State.execute(edit self, command: Command) -> Card? fails Refusal {
       }
   }
 
-  // A command leaves alone every station that it doesn't name.
+  // A command leaves alone every station that it doesn't name, unless it edits a card.
   claim every name: Name {
-    names_station(command, name) or identical(@stations.get(name), (old @stations).get(name))
+    command is :edit_card(_)
+      or names_station(command, name)
+      or identical(@stations.get(name), (old @stations).get(name))
   }
 
   // **Editing.** A valid edit is accepted. The limits are README.md's, and not the code's
@@ -247,6 +249,24 @@ pub fn State.execute(edit self, command: Command) -> Card? fails Refusal {
     before.find_where(card => card.id == id) is some(position)
       and @catalog.rotations[home] == before.without(position)
       and differ_only_in(old @catalog, @catalog, home)
+  }
+
+  // An edited card keeps its place, and no other card changes. Its plays follow it on each station.
+  claim if succeeds and command is :edit_card(card) {
+    home = (old @catalog.homes)[card.id]
+    before = (old @catalog.rotations)[home]
+    after = @catalog.rotations[home]
+    before.find_where(each => each.id == card.id) is some(position)
+      and after.size == before.size
+      and every i, each in after {
+        each == if i == position { card } else { before[i] }
+      }
+      and differ_only_in(old @catalog, @catalog, home)
+      and identical(@catalog.homes, old @catalog.homes)
+      and @stations.size == old @stations.size
+      and every name, station in old @stations {
+        has_carried_play(station, @stations[name], before[position].song, card.song)
+      }
   }
 
   match command {
@@ -391,6 +411,29 @@ pub fn is_song_never_repeated_early(
   second = state.execute(:take_card(name, categories.1, minutes.1)) catch _ { return true }
   rest = state.stations[name].rests.get(categories.1) else 0
   first is some(a) and second is some(b) and (a.song != b.song or minutes.1 - minutes.0 >= rest)
+}
+
+// However a card that it took is then labelled, neither that card nor its new artist or song comes
+// early.
+pub fn is_never_repeated_after_edit(
+  take state: State,
+  name: Name,
+  categories: (Name, Name),
+  minutes: (Minute, Minute),
+  edited: Card,
+) -> Bool {
+  claim result
+
+  first = state.execute(:take_card(name, categories.0, minutes.0)) catch _ { return true }
+  if first?.id != edited.id { return true }
+  _ = state.execute(:edit_card(edited)) catch _ { return false }
+  second = state.execute(:take_card(name, categories.1, minutes.1)) catch _ { return true }
+  station = state.stations[name]
+  gap = minutes.1 - minutes.0
+  second is some(card)
+    and (card.id != edited.id or card.song == edited.song)
+    and (card.song.artist != edited.song.artist or gap >= station.separation)
+    and (card.song != edited.song or gap >= (station.rests.get(categories.1) else 0))
 }
 
 // ## Snapshots

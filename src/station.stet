@@ -56,9 +56,40 @@ fn time_left(last_play: Minute?, gap: Int, now: Minute) -> Wait {
   if now - minute >= gap { 0 } else { i128(gap) - (now - minute) }
 }
 
+spec fn later(a: Minute?, b: Minute?) -> Minute? {
+  if a is some(x) and b is some(y) { max(x, y) } else { a else b }
+}
+
+// The latest play that may have been of this song.
+spec fn latest_possible_play(station: Station, song: SongKey) -> Minute? {
+  latest = station.last_plays.get(song.artist)
+  if any other, minute in station.song_plays { other.artist == song.artist and latest == minute } {
+    station.song_plays.get(song)
+  } else {
+    latest
+  }
+}
+
+// What was played as `from` now counts for `to` and its artist too, and nothing else has changed.
+pub spec fn has_carried_play(before: Station, after: Station, from: SongKey, to: SongKey) -> Bool {
+  after.separation == before.separation
+    and identical(after.rests, before.rests)
+    and after.song_plays.get(to) == later(before.song_plays.get(to), before.song_plays.get(from))
+    and after.last_plays.get(to.artist)
+      == later(before.last_plays.get(to.artist), latest_possible_play(before, from))
+    and every song: SongKey {
+      song == to or after.song_plays.get(song) == before.song_plays.get(song)
+    }
+    and every artist: ArtistKey {
+      artist == to.artist or after.last_plays.get(artist) == before.last_plays.get(artist)
+    }
+}
+
 // Counts a song's play under its corrected name too. It still counts under the old one, since other
 // cards may have the same mistake.
 pub fn Station.carry_play(edit self, from: SongKey, to: SongKey) {
+  claim has_carried_play(old self, self, from, to)
+
   if @song_plays.get(from) is some(minute) { @record_play(to, minute) }
   if @untitled_play(from.artist) is some(minute) { @record_artist_play(to.artist, minute) }
 }
