@@ -155,6 +155,9 @@ def the_largest_catalog_works():
             loader.expect(f"STATION wxyz 60\nTAKE c{category} 2", "OK")
         assert all(loader.receive() == "TIMEOUT" for loader in loaders[:10])
 
+        # The last card was just played, so no edit lets it air.
+        director.expect(f"EDIT {before[0]} {artist[:-1]}b | {titles[0][:-1]}u", "OK")
+
         # With no separation, they have to look up each card's song as well.
         director.expect("STATION wxyz 0", "OK")
         for category, loader in enumerate(loaders[:10]):
@@ -172,6 +175,46 @@ def the_largest_catalog_works():
         passed = 60 - int(due[0].split()[1])
         assert 0 <= passed <= time.time() // 60 - first_minute
         assert due == [f"{card} {60 - passed} {1440 - passed}" for card in before[1:] + before[:1]]
+
+
+def a_card_is_edited_in_a_full_category():
+    with Server("edited"):
+        director = Client()
+        director.expect("CATEGORY big", "OK")
+        cards = [f"c{i} Artist {i} | Song" for i in range(1, 10_001)]
+        for first in range(0, len(cards), 500):
+            director.send("\n".join(f"ADD big {card}" for card in cards[first : first + 500]))
+            assert all(director.receive() == "OK" for _ in range(500))
+        director.expect("EDIT c5000 Cher | Believe", "OK")
+        cards[4_999] = "c5000 Cher | Believe"
+        assert director.listing("LIST big") == cards
+
+
+def an_edit_follows_every_station_or_is_refused_for_memory():
+    # Each of these edits gives 1,000 stations a play with the longest keys, so only a few fit.
+    labels = ["\ufdfa" * 66 + f"{i:02}" for i in range(50)]
+    with Server("followed", STET_MEMORY="64M") as server:
+        director = Client()
+        director.expect("CATEGORY hits", "OK")
+        director.expect("ADD hits b1 Blondei | Call Me", "OK")
+        for i in range(1_000):
+            director.expect(f"STATION s{i} 60", "OK")
+            director.expect("TAKE hits", "CARD b1 Blondei | Call Me")
+
+        editors = {label: Client() for label in labels}
+        for label, editor in editors.items():
+            editor.send(f"EDIT b1 {label} | {label}")
+        replies = {label: editor.receive() for label, editor in editors.items()}
+        assert set(replies.values()) == {"OK", "ERR unavailable"}
+        server.stop()
+
+    with Server("followed"):
+        client = Client()
+        confirmed = [[f"b1 {label} | {label}"] for label in labels if replies[label] == "OK"]
+        assert client.listing("LIST hits") in confirmed
+        for i in range(1_000):
+            client.expect(f"STATION s{i} 60", "OK")
+            client.expect("TAKE hits 0", "TIMEOUT")
 
 
 def a_category_is_listed_whole_while_it_grows():
@@ -216,6 +259,7 @@ def cards_can_be_removed_when_memory_is_short():
                 break
         assert set(replies) - {"OK"} == {"ERR unavailable"}
         station.expect("REST c0 180", "ERR unavailable")
+        director.expect(f"EDIT {added[0]} Cher | Believe", "ERR unavailable")
         director.expect(f"REMOVE {added.pop()}", "OK")
 
         # It takes a listing to find out what can be removed. The loaders hold half of that 2 MB.
@@ -246,5 +290,7 @@ confirmed_changes_survive_a_kill()
 the_data_is_private_and_a_port_in_use_is_an_error()
 a_line_of_stations_is_served_in_order()
 the_largest_catalog_works()
+a_card_is_edited_in_a_full_category()
+an_edit_follows_every_station_or_is_refused_for_memory()
 a_category_is_listed_whole_while_it_grows()
 cards_can_be_removed_when_memory_is_short()
