@@ -31,3 +31,40 @@ README.md or NOTES.md names each of the first three. I saw all four, with a sepa
 - A second server on the same folder is refused, and a folder behind a link works. A log that's cut short opens at its last whole command and says so, and an emptied one is refused.
 
 I didn't try a failing disk, a clock that's set back, a station that vanishes, or a real container's memory limit.
+
+## 2027-01-07, of 46e284f
+The code is the same as in the review above, so its bugs are still open, and this one looked elsewhere. Three more bugs, all seen in the built server. The first two need a small memory limit, and the third is very unlikely to be met.
+
+### Bugs
+**1. Cards that have left a category still use up memory, until every take is refused. Removing cards doesn't help.**
+- Input: start with `STET_MEMORY=64M`. Send `CATEGORY hits`, `ADD hits a1 ABBA | Waterloo`, `STATION s 0`, `CATEGORY w0`, and `ADD w0 cN Artist N | Song N` for N from 0 to 4999. Then, as a group with a category for each week would, send `CATEGORY w1` and `MOVE cN w1` for each card, then the same for w2, and so on.
+- Right answer: `OK` every time. There are never more than 5,001 cards, which take about 3 MB, and no plays. README.md says that changes are refused once the data takes about 70% of the limit, and that removing cards can make room unless plays have filled it.
+- What it did: during the moves to w40, `MOVE` began to get `ERR unavailable`, and so did `TAKE hits 0`. I removed all 5,000 cards and waited 70 seconds. With one card left on the whole server, `TAKE`, `STATION` and `ADD` still got `ERR unavailable`, and the log's advice was to "keep less data or raise the limit". A restart with the same limit cured it, and no data was lost.
+- Also seen at w40 with `REMOVE` and `ADD` in place of `MOVE`, at w166 with 32 MB and 1,000 cards, and at w49 with 128 MB and 10,000 cards.
+
+**2. A full category can't be listed with a 32 MB limit, though memory is nearly empty.**
+- Input: start with `STET_MEMORY=32M`. Send `CATEGORY big`, `STATION s 0`, and `ADD big cN Artist N | Song N` for N from 0 to 9999. Then send `LIST big`, or `DUE big`, on the only connection.
+- Right answer: `OK 10000` and the lines, which come to 297 KB for `LIST` and 99 KB for `DUE`. README.md lets these be refused once the data takes about 70% of the limit, and NOTES.md when memory is short. Here the log says that 4 MB of the 32 are in use, and takes work.
+- What it did: each waited 30 seconds and got `ERR unavailable`, on every try. With 8,000 cards, or with 64 MB, both answer at once.
+
+**3. An upgrade from the first build can let an artist repeat, if its name is very odd.**
+- Input: on 3b9353e, add a card whose artist is U+1FBC U+00AD U+093C (a Greek capital with an iota subscript, a soft hyphen and a Hindi mark). A station with a separation of 60 takes it. Stop the server with SIGTERM, start this build on the same data, and send `STATION` with 60 and `TAKE` with 0 seconds.
+- Right answer: `TIMEOUT`, by rule 7 in NOTES.md. The old build gave that too.
+- What it did: it gave the card again, seconds after the first time. Only 2 of 6,835 awkward names did so, both of this shape, and none did from a later build. I know of no real artist that's spelled this way.
+
+### For the owner to decide
+1. **Is 16 minutes too long for a vanished station to hold up a line?** README.md gives about 3 minutes for a station that lost its network, and I saw 192 seconds. But it took 942 seconds when a reply was sent after the station had vanished. The station sent `TAKE hits 3` and `TAKE gold` together, could air nothing from either, and then dropped every packet. Nobody got a card from gold for that long. README.md should at least give the longer time.
+2. **Should there be a way back from a clock that was wrongly ahead?** NOTES.md says that plays in the future stay blocked. With a simulated clock a year ahead, a station with a separation of 0 took an ABBA card. Once the clock was put right, `DUE` showed `525600 525600`, and that station's next `TAKE` held up the line behind it. Replacing the card with another by ABBA didn't help. No request clears such a play, so the station must wait a year for that artist, or change its name and lose all its plays.
+
+### Tried, and found right
+- Failed syncs, failed writes and slow syncs, about 600 in all, while four stations took and four connections edited. After a kill, every confirmed take and edit was there, and nothing that got `ERR unavailable` was.
+- A disk that takes no writes (by a limit on file size), while serving, at a stop, and at a start after a kill. `LIST` went on, a waiting station kept its place, and changes worked again once there was room.
+- 25 lines of 80 stations, with timeouts, closes and resets among them. All 783 that stayed were served in order.
+- 144 ways for a waiting station to leave: by a close, a half close or a reset, first or second in line, and with other requests before or after its `TAKE`. None took a card or held anyone up.
+- Upgrades from 3b9353e, e43da9c, ce7a29e and 63123a0, with 6,835 awkward names and 9,000 plays, apart from bug 3. The build from before `EDIT` opens this one's data. The one from before `REST` refuses it, and leaves it whole.
+- Plays that fill limits of 32, 64 and 128 MB. Takes stop at about 70%, and the server stops cleanly and starts again with the same limit.
+- Takes while 30 connections read a full category with `LIST` and `DUE`.
+- Ten million songs' plays on 1,000 stations, in 2 GB. An edit then took about 90 ms, a stop 11 seconds and a start 8.
+- Every Unicode character in an artist, and requests that look like HTTP or like replies. Beyond what README.md lists, only U+2028, U+2029 and 128 private-use characters are refused.
+
+I didn't try a real power failure or a real container's memory limit, or check README.md's "What's proved" again.
