@@ -1,0 +1,55 @@
+"""The built server and a client of it, for the scripts. The runner sets PROGRAM and PORT."""
+import os
+import socket
+import subprocess
+
+PORT = int(os.environ["PORT"])
+
+
+class Server:
+    def __init__(self, folder, **settings):
+        self.environment = os.environ | settings
+        self.command = [os.environ["PROGRAM"], "--listen", f"127.0.0.1:{PORT}", "--data", folder]
+
+    def __enter__(self):
+        # With no umask, only the server itself can keep its files private.
+        self.process = subprocess.Popen(
+            self.command, stdout=subprocess.PIPE, env=self.environment, umask=0
+        )
+        assert self.process.stdout.readline().startswith(b"listening on")
+        return self
+
+    def __exit__(self, *_):
+        self.process.kill()
+        self.process.wait()
+
+    def stop(self):
+        self.process.terminate()
+        assert self.process.wait(30) == 0
+
+
+class Client:
+    def __init__(self):
+        self.socket = socket.create_connection(("127.0.0.1", PORT), timeout=60)
+        self.replies = self.socket.makefile(encoding="utf-8")
+
+    def send(self, request):
+        self.socket.sendall(f"{request}\n".encode())
+
+    def receive(self):
+        return self.replies.readline().rstrip("\n")
+
+    def expect(self, request, expected):
+        self.send(request)
+        reply = self.receive()
+        assert reply == expected, f"{request} got {reply}"
+
+    def listing(self, request):
+        self.send(request)
+        reply = self.receive()
+        assert reply.startswith("OK "), f"{request} got {reply}"
+        count = int(reply.removeprefix("OK "))
+        return [self.receive() for _ in range(count)]
+
+    def rotation(self, category):
+        return [line.split()[0] for line in self.listing(f"LIST {category}")]
