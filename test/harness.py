@@ -39,14 +39,29 @@ class Client:
     def receive(self):
         return self.replies.readline().rstrip("\n")
 
-    def expect(self, request, expected):
+    def ask(self, request):
         self.send(request)
-        reply = self.receive()
+        return self.receive()
+
+    def expect(self, request, expected):
+        reply = self.ask(request)
         assert reply == expected, f"{request} got {reply}"
 
+    def expect_all(self, requests, start="OK"):
+        """Sends the requests without waiting for each reply, and expects all to start that way."""
+        for first in range(0, len(requests), 500):
+            batch = requests[first : first + 500]
+            self.send("\n".join(batch))
+            for request in batch:
+                reply = self.receive()
+                assert reply.startswith(start), f"{request} got {reply}"
+
+    def stock(self, category, count):
+        self.expect(f"CATEGORY {category}", "OK")
+        self.expect_all([f"ADD {category} c{n} Artist {n} | Song {n}" for n in range(count)])
+
     def listing(self, request):
-        self.send(request)
-        reply = self.receive()
+        reply = self.ask(request)
         assert reply.startswith("OK "), f"{request} got {reply}"
         count = int(reply.removeprefix("OK "))
         return [self.receive() for _ in range(count)]

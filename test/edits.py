@@ -1,0 +1,41 @@
+#!/usr/bin/env python3
+"""Edits cards that many stations have played, under a small memory limit."""
+from harness import Client, Server
+
+
+def play_everywhere(client, cards, stations):
+    client.stock("h", cards)
+    for i in range(stations):
+        client.expect(f"STATION s{i} 0", "OK")
+        client.expect_all(["TAKE h 0"] * cards, "CARD ")
+
+
+def expect_work_goes_on(client, first_card):
+    client.expect("STATION s0 0", "OK")
+    client.expect("TAKE h 0", f"CARD {first_card}")
+    client.expect("ADD h new Cher | Believe", "OK")
+
+
+def played_cards_can_be_corrected(cards, stations, memory="32M"):
+    with Server(f"played-{cards}-{stations}", STET_MEMORY=memory):
+        client = Client()
+        play_everywhere(client, cards, stations)
+        for n in range(100):
+            client.expect(f"EDIT c{n} Fixed {n} | Song {n}", "OK")
+        expect_work_goes_on(client, "c0 Fixed 0 | Song 0")
+
+
+def the_longest_keys_on_every_station_stop_no_take():
+    label = "00" + "\ufdfa" * 66
+    with Server("longest", STET_MEMORY="32M"):
+        client = Client()
+        play_everywhere(client, 64, 1_000)
+        reply = client.ask(f"EDIT c0 {label} | {label}")
+        cards = {"OK": f"c0 {label} | {label}", "ERR unavailable": "c0 Artist 0 | Song 0"}
+        expect_work_goes_on(client, cards[reply])
+
+
+played_cards_can_be_corrected(2_000, 40)
+played_cards_can_be_corrected(2_048, 40)
+played_cards_can_be_corrected(128, 700)
+the_longest_keys_on_every_station_stop_no_take()
