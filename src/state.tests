@@ -1,5 +1,6 @@
 // Compares the State with a plain model, which is written from the spec's words.
 import bytes
+import sim
 import ./cards { TitleKey }
 
 // With few of each, generated steps often meet.
@@ -259,6 +260,43 @@ test "there's room for exactly 1,000 stations and 1,000 categories" {
   }
 
   expect state.run(:set_station("s0", 30)) == "done" and state.run(:add_category("c0")) == "done"
+}
+
+// The engine undoes a command that takes a large part of the memory limit at once, and then refuses
+// takes until a restart.
+fn State.run_in_little_memory(edit self, command: Command) {
+  expect sim.bytes_allocated(() => _ = @execute(command)) <= 128 << 10
+}
+
+type StationCount = Int where 1 <= it <= 1_000
+type LabelWidth = Int where 0 <= it <= 65
+
+test "no take or edit needs much memory at once, however the plays are spread" (
+  stations: StationCount,
+  is_edited: Bool,
+  width: LabelWidth,
+) {
+  set_time_limit(120s)
+  var state = State()
+  state.run_in_little_memory(:add_category("hits"))
+  state.run_in_little_memory(:add_card("hits", card("c", "ABBA")))
+  names = List.filled_by(stations, i => name("s{i}"))
+  for station in names { expect state.run(:set_station(station, 0)) == "done" }
+
+  // Each song is new, and U+FDFA has the longest key.
+  for song in 0..2_100 / stations {
+    label = "{song}" + "\u{fdfa}".repeat(if song < 4 { width } else { 0 })
+    if is_edited {
+      state.run_in_little_memory(:edit_card(card("c", label, label)))
+    } else {
+      state.run_in_little_memory(:remove_card("c"))
+      state.run_in_little_memory(:add_card("hits", card("c", label, label)))
+    }
+
+    for station in names {
+      state.run_in_little_memory(:take_card(station, "hits", song))
+    }
+  }
 }
 
 test may_grow {

@@ -35,7 +35,33 @@ def the_longest_keys_on_every_station_stop_no_take():
         expect_work_goes_on(client, cards[reply])
 
 
+def edits_are_refused_before_they_can_stop_a_take(editor_count, stations, width):
+    with Server(f"filled-{editor_count}-{stations}", STET_MEMORY="32M") as server:
+        client = Client()
+        play_everywhere(client, 1, stations)
+        editors = [Client() for _ in range(editor_count)]
+        confirmed = ["c0 Artist 0 | Song 0"]
+        for first in range(0, 100_000, editor_count):
+            labels = [f"{first + i}" + "\ufdfa" * width for i in range(editor_count)]
+            cards = [f"c0 {label} | {label}" for label in labels]
+            for editor, card in zip(editors, cards):
+                editor.send(f"EDIT {card}")
+            replies = [editor.receive() for editor in editors]
+            confirmed = [card for card, reply in zip(cards, replies) if reply == "OK"] or confirmed
+            if "OK" not in replies:
+                break
+        assert set(replies) == {"ERR unavailable"}
+
+        [card] = client.listing("LIST h")
+        assert card in confirmed
+        expect_work_goes_on(client, card)
+        server.stop()
+
+
 played_cards_can_be_corrected(2_000, 40)
 played_cards_can_be_corrected(2_048, 40)
 played_cards_can_be_corrected(128, 700)
 the_longest_keys_on_every_station_stop_no_take()
+edits_are_refused_before_they_can_stop_a_take(1, 1_000, 65)
+edits_are_refused_before_they_can_stop_a_take(40, 1_000, 0)
+edits_are_refused_before_they_can_stop_a_take(40, 1, 20)
