@@ -4,6 +4,9 @@ import ./cards { ArtistKey, Name, SongKey }
 // Whole minutes since the start of 1970, in UTC. The range covers every Moment.
 pub type Minute = Int where -(1 << 40) <= it <= 1 << 40
 
+// Stations are numbered from 0, in the order they were first named.
+pub type StationNumber = u16
+
 // A number of minutes.
 pub type Separation = Int where 0 <= it
 pub type Rest = Int where 0 <= it

@@ -1,0 +1,130 @@
+// The latest play of each artist, or of each song, on each station. A key is held once, however
+// many stations have played it.
+//
+// The engine undoes a command that takes a large part of the memory limit at once, and then refuses
+// takes until a restart. A Map doubles when it's full, so the keys are spread over many.
+import bytes { Bytes }
+import xxh
+import ./cards { ArtistKey, SongKey }
+import ./station { Minute, StationNumber }
+
+const shard_count = 64
+
+pub trait Hashed: Key + Copy + Owned { hash(self) -> u64 }
+
+pub ArtistKey is Hashed {
+  fn hash(self) -> u64 { xxh.xxh64(Text(self), 0) }
+}
+
+pub SongKey is Hashed {
+  fn hash(self) -> u64 { xxh.xxh64(Text(@title), @artist.hash()) }
+}
+
+pub data Play { station: StationNumber, minute: Minute }
+
+pub Play is Bytes
+
+pub type PlayTable<K: Hashed> { shards: [Map<K, Airings>; shard_count] }
+
+pub fn PlayTable.new<K: Hashed>() -> PlayTable<K> {
+  claim every key: K {
+    every station: StationNumber { result.latest(key, station) is none }
+  }
+
+  PlayTable { shards: [Map<K, Airings>(); shard_count] }
+}
+
+pub spec fn later(a: Minute?, b: Minute?) -> Minute? {
+  if a is some(x) and b is some(y) { max(x, y) } else { a else b }
+}
+
+fn shard_of<K: Hashed>(key: K) -> Size { Int(key.hash() % shard_count) }
+
+pub fn PlayTable.latest<K: Hashed>(self, key: K, station: StationNumber) -> Minute? {
+  claim never panics
+
+  (try @shards[shard_of(key)].get(key)).minute_on(station)
+}
+
+// Each station's latest play of the key.
+pub fn PlayTable.plays_of<K: Hashed>(self, key: K) -> List<Play> {
+  claim every play in result { @latest(key, play.station) == play.minute }
+  claim every station: StationNumber {
+    @latest(key, station) is none or result.any(play => play.station == station)
+  }
+
+  @shards[shard_of(key)].get(key)?.plays() else []
+}
+
+pub fn PlayTable.each_key<K: Hashed>(self, visit: fn(K, take List<Play>)) {
+  for shard in @shards {
+    for key, airings in shard { visit(key, airings.plays()) }
+  }
+}
+
+// An edit or a snapshot can bring two plays under one key, so this keeps the later.
+pub fn PlayTable.record<K: Hashed>(edit self, key: K, play: Play) {
+  claim @latest(key, play.station) == later((old self).latest(key, play.station), play.minute)
+  claim every other: K {
+    every station: StationNumber {
+      (other == key and station == play.station)
+        or @latest(other, station) == (old self).latest(other, station)
+    }
+  }
+
+  @shards[shard_of(key)].get_or_insert(key, :one(play.station, play.minute)).record(play)
+}
+
+// One key's plays. A list would make a key that only one station has played cost half as much
+// again.
+type Airings = one(station: StationNumber, minute: Minute) | several(Box<ByStation>)
+
+type ByStation { plays: List<Play> }
+  claim every j in 0..@plays.size {
+    every i in 0..j { @plays[i].station < @plays[j].station }
+  }
+
+fn Airings.minute_on(self, station: StationNumber) -> Minute? {
+  match self {
+    :one(only, minute) => if only == station { minute } else { none }
+    :several(list) => list.minute_on(station)
+  }
+}
+
+fn Airings.plays(self) -> List<Play> {
+  match self {
+    :one(station, minute) => [Play { station, minute }]
+    :several(list) => list.plays
+  }
+}
+
+fn Airings.record(edit self, play: Play) {
+  match edit self {
+    :one(station, minute) if station == play.station => minute = max(minute, play.minute)
+    :one(station, minute) => {
+      var list = ByStation { plays: [Play { station, minute }] }
+      list.record(play)
+      self = :several(Box.of(list))
+    }
+    :several(list) => list.record(play)
+  }
+}
+
+// Where the station's play is, or would go.
+fn ByStation.place_of(self, station: StationNumber) -> Size {
+  @plays.partition_point(play => play.station < station)
+}
+
+fn ByStation.minute_on(self, station: StationNumber) -> Minute? {
+  play = try @plays.get(@place_of(station))
+  if play.station == station { play.minute } else { none }
+}
+
+fn ByStation.record(edit self, play: Play) {
+  at = @place_of(play.station)
+  if at < @plays.size and @plays[at].station == play.station {
+    @plays[at].minute = max(@plays[at].minute, play.minute)
+  } else {
+    @plays.insert(at, play)
+  }
+}
