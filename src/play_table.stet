@@ -56,6 +56,10 @@ pub fn PlayTable.plays_of<K: Hashed>(self, key: K) -> List<Play> {
   @shards[shard_of(key)].get(key)?.plays() else []
 }
 
+pub fn PlayTable.any_key<K: Hashed>(self, matches: fn(K) -> Bool) -> Bool {
+  @shards.any(shard => shard.any((key, _) => matches(key)))
+}
+
 pub fn PlayTable.each_key<K: Hashed>(self, visit: fn(K, take List<Play>)) {
   for shard in @shards {
     for key, airings in shard { visit(key, airings.plays()) }

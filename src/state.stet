@@ -4,28 +4,38 @@ import bytes { Bytes }
 import server/state_machine
 import ./cards { ArtistKey, Card, Name, SongKey, format_card, key_of, song_of }
 import ./catalog { Catalog }
+import ./play_table { Play }
+import ./plays { Plays, has_carried, is_as_late }
 import ./refusal { Refusal }
-import ./station { Minute, Rest, Separation, Station, Wait, has_carried_play }
+import ./station { Minute, Rest, Separation, Station, StationNumber, Wait }
 
 const max_stations = 1_000
 
 pub type State {
   pub readonly catalog: Catalog = Catalog.new(),
   pub readonly stations: Map<Name, Station> = Map(),
+  pub readonly plays: Plays = Plays(),
 }
+  // Each station has a number of its own for good, and a new one's has no plays.
+  claim every name, station in @stations {
+    station.number < @stations.size
+      and every other, each in @stations { other == name or each.number != station.number }
+  }
+  claim every method {
+    every name, before in old @stations { @stations.get(name)?.number == before.number }
+  }
+  claim every artist: ArtistKey, number: StationNumber {
+    number < @stations.size or @plays.artists.latest(artist, number) is none
+  }
   // **Memory.** Nothing makes a station forget a play, or makes a play look older.
   claim every method {
-    every name, before in old @stations {
-      @stations.get(name) is some(after) and every artist, minute in before.last_plays {
-        after.last_plays.get(artist) is some(latest) and latest >= minute
-      }
+    every artist: ArtistKey, number: StationNumber {
+      is_as_late(@plays.artists.latest(artist, number), (old @plays).artists.latest(artist, number))
     }
   }
   claim every method {
-    every name, before in old @stations {
-      @stations.get(name) is some(after) and every song, minute in before.song_plays {
-        after.song_plays.get(song) is some(latest) and latest >= minute
-      }
+    every song: SongKey, number: StationNumber {
+      is_as_late(@plays.songs.latest(song, number), (old @plays).songs.latest(song, number))
     }
   }
 
@@ -51,29 +61,33 @@ pub type Listing = lines(List<Text>) | too_many(count: Size) | no_such_category 
 pub shared port Engine = state_machine.Machine<State, Command, Query, Card?, Refusal, Listing>
 
 // The spec's rules, which are kept apart from `Station.can_air` so that each checks the other.
-spec fn played_too_recently(station: Station, card: Card, now: Int) -> Bool {
-  station.last_plays.get(card.song.artist) is some(minute) and now - minute < station.separation
+spec fn played_too_recently(plays: Plays, station: Station, card: Card, now: Int) -> Bool {
+  plays.artists.latest(card.song.artist, station.number) is some(minute)
+    and now - minute < station.separation
 }
 
 spec fn rest_in(station: Station, category: Name) -> Int { station.rests.get(category) else 0 }
 
-spec fn is_resting(station: Station, category: Name, card: Card, now: Int) -> Bool {
-  station.song_plays.get(card.song) is some(minute) and now - minute < rest_in(station, category)
+spec fn is_resting(plays: Plays, station: Station, category: Name, card: Card, now: Int) -> Bool {
+  plays.songs.latest(card.song, station.number) is some(minute)
+    and now - minute < rest_in(station, category)
 }
 
-spec fn may_air(station: Station, category: Name, card: Card, now: Int) -> Bool {
-  not played_too_recently(station, card, now) and not is_resting(station, category, card, now)
+spec fn may_air(plays: Plays, station: Station, category: Name, card: Card, now: Int) -> Bool {
+  not played_too_recently(plays, station, card, now)
+    and not is_resting(plays, station, category, card, now)
 }
 
 spec fn has_card_for(state: State, name: Name, category: Name, now: Int) -> Bool {
   state.stations.get(name) is some(station)
     and state.catalog.rotations.get(category) is some(rotation)
-    and rotation.any(card => may_air(station, category, card, now))
+    and rotation.any(card => may_air(state.plays, station, category, card, now))
 }
 
-spec fn names_station(command: Command, name: Name) -> Bool {
+spec fn sets_station(command: Command, name: Name) -> Bool {
   match command {
-    :set_station(named, _) | :take_card(named, _, _) | :set_rest(named, _, _) => named == name
+    :set_station(named, _) | :set_rest(named, _, _) => named == name
+    :take_card(_, _, _) => false
     :add_category(_) | :add_card(_, _) | :move_card(_, _) | :remove_card(_) | :edit_card(_) => false
   }
 }
@@ -107,25 +121,23 @@ pub fn State.execute(edit self, command: Command) -> Card? fails Refusal {
 
   // **Separation.** The card can air, and its artist's play is the only one that's recorded.
   claim if succeeds and command is :take_card(name, _, now) and result is some(card) {
-    before = (old @stations)[name]
-    after = @stations[name]
-    not played_too_recently(before, card, now)
-      and after.separation == before.separation
-      and after.last_plays.get(card.song.artist) == now
-      and every artist: ArtistKey {
-        artist == card.song.artist or after.last_plays.get(artist) == before.last_plays.get(artist)
+    station = (old @stations)[name]
+    not played_too_recently(old @plays, station, card, now)
+      and @plays.artists.latest(card.song.artist, station.number) == now
+      and every artist: ArtistKey, number: StationNumber {
+        (artist == card.song.artist and number == station.number)
+          or @plays.artists.latest(artist, number) == (old @plays).artists.latest(artist, number)
       }
   }
 
   // **Rest.** Its song has rested, and that song's play is the only one that's recorded.
   claim if succeeds and command is :take_card(name, category, now) and result is some(card) {
-    before = (old @stations)[name]
-    after = @stations[name]
-    not is_resting(before, category, card, now)
-      and identical(after.rests, before.rests)
-      and after.song_plays.get(card.song) == now
-      and every song: SongKey {
-        song == card.song or after.song_plays.get(song) == before.song_plays.get(song)
+    station = (old @stations)[name]
+    not is_resting(old @plays, station, category, card, now)
+      and @plays.songs.latest(card.song, station.number) == now
+      and every song: SongKey, number: StationNumber {
+        (song == card.song and number == station.number)
+          or @plays.songs.latest(song, number) == (old @plays).songs.latest(song, number)
       }
   }
 
@@ -134,7 +146,8 @@ pub fn State.execute(edit self, command: Command) -> Card? fails Refusal {
       and (old @stations).get(name) is some(station)
       and (old @catalog.rotations).get(category) is some(rotation)
       and rest_in(station, category) == 0 {
-    if rotation.find_where(card => not played_too_recently(station, card, now)) is some(position) {
+    if rotation.find_where(card => not played_too_recently(old @plays, station, card, now))
+        is some(position) {
       succeeds and result == rotation[position]
     } else {
       fails
@@ -144,14 +157,15 @@ pub fn State.execute(edit self, command: Command) -> Card? fails Refusal {
   // **Rotation.** It was the first such card, and it's now last. No other card has moved.
   claim if succeeds and command is :take_card(name, category, now) and result is some(card) {
     before = (old @catalog.rotations)[category]
-    before.find_where(each => may_air((old @stations)[name], category, each, now)) is some(position)
+    before.find_where(each => may_air(old @plays, (old @stations)[name], category, each, now))
+        is some(position)
       and card == before[position]
       and @catalog.rotations[category] == before.without(position) + [card]
       and differ_only_in(old @catalog, @catalog, category)
   }
 
-  // **Stations.** One gets the separation that it asks for, and keeps its plays and rests. Only a
-  // new one can be refused.
+  // **Stations.** One gets the separation that it asks for, and keeps its rests. Only a new one can
+  // be refused.
   claim if command is :set_station(name, _) {
     succeeds == ((old @stations).has(name) or old @stations.size < 1_000)
   }
@@ -161,11 +175,10 @@ pub fn State.execute(edit self, command: Command) -> Card? fails Refusal {
     after.separation == separation
       and identical(@catalog, old @catalog)
       and if (old @stations).get(name) is some(before) {
-        identical(after.last_plays, before.last_plays)
-          and identical(after.song_plays, before.song_plays)
-          and identical(after.rests, before.rests)
+        identical(after.rests, before.rests)
       } else {
-        after.last_plays.is_empty() and after.song_plays.is_empty() and after.rests.is_empty()
+        after.rests.is_empty()
+          and every artist: ArtistKey { @plays.artists.latest(artist, after.number) is none }
       }
   }
 
@@ -179,20 +192,18 @@ pub fn State.execute(edit self, command: Command) -> Card? fails Refusal {
     after = @stations[name]
     rest_in(after, category) == rest
       and after.separation == before.separation
-      and identical(after.last_plays, before.last_plays)
-      and identical(after.song_plays, before.song_plays)
       and identical(@catalog, old @catalog)
       and every other: Name {
         other == category or rest_in(after, other) == rest_in(before, other)
       }
   }
 
-  // A command leaves alone every station that it doesn't name, unless it edits a card.
+  // A command leaves alone every station that it doesn't set, and only two commands change plays.
   claim every name: Name {
-    command is :edit_card(_)
-      or names_station(command, name)
-      or identical(@stations.get(name), (old @stations).get(name))
+    sets_station(command, name) or identical(@stations.get(name), (old @stations).get(name))
   }
+
+  claim command is :take_card(_, _, _) | :edit_card(_) or identical(@plays, old @plays)
 
   // **Editing.** A valid edit is accepted. The limits are README.md's, and not the code's
   // constants.
@@ -263,10 +274,7 @@ pub fn State.execute(edit self, command: Command) -> Card? fails Refusal {
       }
       and differ_only_in(old @catalog, @catalog, home)
       and identical(@catalog.homes, old @catalog.homes)
-      and @stations.size == old @stations.size
-      and every name, station in old @stations {
-        has_carried_play(station, @stations[name], before[position].song, card.song)
-      }
+      and has_carried(old @plays, @plays, before[position].song, card.song)
   }
 
   match command {
@@ -308,7 +316,7 @@ pub fn State.look_up(self, query: Query) -> Listing {
       and @catalog.rotations.get(query.category) is some(rotation)
       and rotation.size <= query.max_cards {
     result is :lines(lines) and lines.size == rotation.size and every i, card in rotation {
-      lines[i] == format_waits(card, waits_of(station, query.category, card, now))
+      lines[i] == format_waits(card, waits_of(@plays, station, query.category, card, now))
     }
   }
 
@@ -318,25 +326,29 @@ pub fn State.look_up(self, query: Query) -> Listing {
     :cards => :lines(rotation.map(card => format_card(card)))
     :waits(name, now) => {
       station = @stations.get(name) else return :no_station
-      :lines(rotation.map(card => format_waits(card, waits_of(station, query.category, card, now))))
+      :lines(
+        rotation.map(
+          card => format_waits(card, waits_of(@plays, station, query.category, card, now))
+        )
+      )
     }
   }
 }
 
 data Waits { artist: Wait, song: Wait }
 
-fn waits_of(station: Station, category: Name, card: Card, now: Minute) -> Waits {
+fn waits_of(plays: Plays, station: Station, category: Name, card: Card, now: Minute) -> Waits {
   claim result.artist
-    == minutes_left(station.last_plays.get(card.song.artist), station.separation, now)
+    == minutes_left(plays.artists.latest(card.song.artist, station.number), station.separation, now)
   claim result.song
-    == minutes_left(station.song_plays.get(card.song), rest_in(station, category), now)
+    == minutes_left(plays.songs.latest(card.song, station.number), rest_in(station, category), now)
 
   // Both are 0 for exactly the cards that a take may give.
-  claim (result.artist == 0 and result.song == 0) == may_air(station, category, card, now)
+  claim (result.artist == 0 and result.song == 0) == may_air(plays, station, category, card, now)
 
   Waits {
-    artist: station.artist_wait(card.song.artist, now),
-    song: station.song_wait(card.song, station.rest_for(category), now),
+    artist: station.artist_wait(plays, card.song.artist, now),
+    song: station.song_wait(plays, card.song, station.rest_for(category), now),
   }
 }
 
@@ -345,7 +357,7 @@ fn format_waits(card: Card, waits: Waits) -> Text { "{card.id} {waits.artist} {w
 fn State.set_station(edit self, name: Name, separation: Separation) {
   if edit @stations.get(name) is some(station) { return station.set_separation(separation) }
   if @stations.size >= max_stations { fail Refusal.full }
-  @stations[name] = Station(separation)
+  @stations[name] = Station(u16(@stations.size), separation)
 }
 
 fn State.set_rest(edit self, name: Name, category: Name, rest: Rest) {
@@ -359,22 +371,22 @@ fn State.next_position(self, name: Name, category: Name, now: Minute) -> Size {
   station = @stations.get(name) else fail Refusal.no_station
   rotation = @catalog.rotations.get(category) else fail Refusal.no_such_category
   rest = station.rest_for(category)
-  rotation.find_where(card => station.can_air(card.song, rest, now))
+  rotation.find_where(card => station.can_air(@plays, card.song, rest, now))
     else fail Refusal.nothing_can_air
 }
 
 fn State.take_card(edit self, name: Name, category: Name, now: Minute) -> Card {
   position = @next_position(name, category, now)
   card = @catalog.send_to_back(category, position)
-  edit station = @stations.get(name) else panic("a position was found for this station")
-  station.record_play(card.song, now)
+  station = @stations.get(name) else panic("a position was found for this station")
+  @plays.record_song(card.song, Play { station: station.number, minute: now })
   card
 }
 
 // The card is still the same recording, so its plays have to follow it, or it could repeat at once.
 fn State.edit_card(edit self, card: Card) {
   before = @catalog.replace_card(card)
-  for _, edit station in @stations { station.carry_play(before.song, card.song) }
+  @plays.carry(before.song, card.song)
 }
 
 // **No repeats.** Whatever command comes between two of a station's takes, it gets the same artist
@@ -458,21 +470,31 @@ pub State is state_machine.InRows {
     for name, station in @stations {
       save(:command(:set_station(name, station.separation)))
       for category, rest in station.rests { save(:command(:set_rest(name, category, rest))) }
-      for artist, minute in station.last_plays { save(:play(name, artist, minute)) }
-      for song, minute in station.song_plays { save(:song_play(name, song, minute)) }
     }
+
+    @plays.artists.each_key((artist, plays) => {
+      for play in plays {
+        save(:play(@stations.key_at(play.station), artist, play.minute))
+      }
+    })
+
+    @plays.songs.each_key((song, plays) => {
+      for play in plays {
+        save(:song_play(@stations.key_at(play.station), song, play.minute))
+      }
+    })
   }
 
   // The keys are made again, since the build that saved them may have told more spellings apart.
   fn restore(edit self, row: SnapshotRow) {
     // **New builds.** A saved play counts under this build's key, and a saved card gets its keys.
     claim if row is :play(name, artist, minute) {
-      @stations[name].last_plays.get(key_of(Text(artist))) is some(latest) and latest >= minute
+      is_as_late(@plays.artists.latest(key_of(Text(artist)), @stations[name].number), minute)
     }
 
     claim if row is :song_play(name, song, minute) {
-      @stations[name].song_plays.get(song_of(Text(song.artist), Text(song.title))) is some(latest)
-        and latest >= minute
+      key = song_of(Text(song.artist), Text(song.title))
+      is_as_late(@plays.songs.latest(key, @stations[name].number), minute)
     }
 
     claim if row is :command(:set_rest(name, category, rest)) {
@@ -498,12 +520,13 @@ pub State is state_machine.InRows {
         _ = @execute(command) catch _ { panic("a snapshot's commands succeed") }
       }
       :play(name, artist, minute) => {
-        edit station = @stations.get(name) else panic("a station's row comes before its plays")
-        station.record_artist_play(key_of(Text(artist)), minute)
+        station = @stations.get(name) else panic("a station's row comes before its plays")
+        @plays.record_artist(key_of(Text(artist)), Play { station: station.number, minute })
       }
       :song_play(name, song, minute) => {
-        edit station = @stations.get(name) else panic("a station's row comes before its plays")
-        station.record_play(song_of(Text(song.artist), Text(song.title)), minute)
+        station = @stations.get(name) else panic("a station's row comes before its plays")
+        key = song_of(Text(song.artist), Text(song.title))
+        @plays.record_song(key, Play { station: station.number, minute })
       }
     }
   }

@@ -37,12 +37,12 @@ type Step =
   | restart
 
 data Entry { id: Id, spelling: Spelling, title: Title, place: Place }
-data Play { caller: Caller, artist: Artist, song: Song, minute: Int }
+data Airing { caller: Caller, artist: Artist, song: Song, minute: Int }
 
 // All the cards are in one list, and every play is kept.
 type Model {
   entries: List<Entry> = [],
-  plays: List<Play> = [],
+  plays: List<Airing> = [],
   separations: [Int; 2] = [2, 2],
   rests: [[Int; 2]; 2] = [[0, 0], [0, 0]],
 }
@@ -83,7 +83,7 @@ fn Model.step(edit self, step: Step, now: Int) -> Text {
         play => play.artist == entry.spelling.artist and play.song == entry.title.song
       )
       for play in played {
-        @plays.push_unique(Play { ..play, artist: spelling.artist, song: title.song })
+        @plays.push_unique(Airing { ..play, artist: spelling.artist, song: title.song })
       }
 
       entry = Entry { ..entry, spelling, title }
@@ -106,7 +106,7 @@ fn Model.step(edit self, step: Step, now: Int) -> Text {
 
       entry = @entries.remove(at)
       @entries.push(entry)
-      @plays.push(Play {
+      @plays.push(Airing {
         caller,
         artist: entry.spelling.artist,
         song: entry.title.song,

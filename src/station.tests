@@ -1,9 +1,14 @@
 import ./cards { song_of }
+import ./play_table { Play }
+
+fn waterloo_at(minute: Minute) -> Plays {
+  var plays = Plays()
+  plays.record_song(song_of("ABBA", "Waterloo"), Play { station: 0, minute })
+  plays
+}
 
 fn can_air_again(separation: Separation, played: Minute, now: Minute) -> Bool {
-  var station = Station(separation)
-  station.record_play(song_of("ABBA", "Waterloo"), played)
-  station.can_air(song_of("ABBA", "SOS"), 0, now)
+  Station(0, separation).can_air(waterloo_at(played), song_of("ABBA", "SOS"), 0, now)
 }
 
 test can_air_again {
@@ -15,9 +20,7 @@ test can_air_again {
 }
 
 fn has_rested(rest: Rest, played: Minute, now: Minute) -> Bool {
-  var station = Station(0)
-  station.record_play(song_of("ABBA", "Waterloo"), played)
-  station.can_air(song_of("ABBA", "Waterloo"), rest, now)
+  Station(0, 0).can_air(waterloo_at(played), song_of("ABBA", "Waterloo"), rest, now)
 }
 
 test has_rested {
