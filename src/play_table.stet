@@ -38,6 +38,18 @@ pub spec fn later(a: Minute?, b: Minute?) -> Minute? {
   if a is some(x) and b is some(y) { max(x, y) } else { a else b }
 }
 
+pub spec fn latest_in(plays: [Play], station: StationNumber) -> Minute? {
+  claim every play in plays {
+    play.station != station or later(result, play.minute) == result
+  }
+
+  claim if result is some(minute) { plays.has(Play { station, minute }) }
+
+  last = plays.last() else return none
+  earlier = latest_in(plays[..plays.size - 1], station)
+  if last.station == station { later(earlier, last.minute) } else { earlier }
+}
+
 fn shard_of<K: Hashed>(key: K) -> Size { Int(key.hash() % shard_count) }
 
 pub fn PlayTable.latest<K: Hashed>(self, key: K, station: StationNumber) -> Minute? {
@@ -48,10 +60,7 @@ pub fn PlayTable.latest<K: Hashed>(self, key: K, station: StationNumber) -> Minu
 
 // Each station's latest play of the key.
 pub fn PlayTable.plays_of<K: Hashed>(self, key: K) -> List<Play> {
-  claim every play in result { @latest(key, play.station) == play.minute }
-  claim every station: StationNumber {
-    @latest(key, station) is none or result.any(play => play.station == station)
-  }
+  claim every station: StationNumber { latest_in(result, station) == @latest(key, station) }
 
   @shards[shard_of(key)].get(key)?.plays() else []
 }
@@ -67,16 +76,17 @@ pub fn PlayTable.each_key<K: Hashed>(self, visit: fn(K, take List<Play>)) {
 }
 
 // An edit or a snapshot can bring two plays under one key, so this keeps the later.
-pub fn PlayTable.record<K: Hashed>(edit self, key: K, play: Play) {
-  claim @latest(key, play.station) == later((old self).latest(key, play.station), play.minute)
-  claim every other: K {
-    every station: StationNumber {
-      (other == key and station == play.station)
-        or @latest(other, station) == (old self).latest(other, station)
-    }
+pub fn PlayTable.record<K: Hashed>(edit self, key: K, plays: [Play]) {
+  claim every station: StationNumber {
+    @latest(key, station) == later((old self).latest(key, station), latest_in(plays, station))
   }
 
-  @shards[shard_of(key)].get_or_insert(key, :one(play.station, play.minute)).record(play)
+  claim every other: K, station: StationNumber {
+    other == key or @latest(other, station) == (old self).latest(other, station)
+  }
+
+  first = plays.first() else return
+  @shards[shard_of(key)].get_or_insert(key, :one(first.station, first.minute)).record_all(plays)
 }
 
 // One key's plays. A list would make a key that only one station has played cost half as much
@@ -102,7 +112,26 @@ fn Airings.plays(self) -> List<Play> {
   }
 }
 
+fn Airings.record_all(edit self, plays: [Play]) {
+  claim every station: StationNumber {
+    @minute_on(station) == later((old self).minute_on(station), latest_in(plays, station))
+  }
+
+  for done, play in plays {
+    invariant every station: StationNumber {
+      @minute_on(station) == later((old self).minute_on(station), latest_in(plays[..done], station))
+    }
+
+    @record(play)
+  }
+}
+
 fn Airings.record(edit self, play: Play) {
+  claim @minute_on(play.station) == later((old self).minute_on(play.station), play.minute)
+  claim every other: StationNumber {
+    other == play.station or @minute_on(other) == (old self).minute_on(other)
+  }
+
   match edit self {
     :one(station, minute) if station == play.station => minute = max(minute, play.minute)
     :one(station, minute) => {

@@ -6,7 +6,7 @@ fn Artist.key(self) -> ArtistKey { ArtistKey(@name) }
 test "a table gives the latest of each station's plays" (history: List<(Artist, Few, Minute)>) {
   var table = PlayTable<ArtistKey>()
   for (artist, station, minute) in history {
-    table.record(artist.key(), Play { station: u16(station), minute })
+    table.record(artist.key(), [Play { station: u16(station), minute }])
   }
 
   var listed = Map<ArtistKey, List<Play>>()

@@ -17,13 +17,13 @@ pub spec fn is_as_late(play: Minute?, other: Minute?) -> Bool { later(play, othe
 
 pub fn Plays.new() -> Plays { Plays {} }
 
-pub fn Plays.record_song(edit self, song: SongKey, play: Play) {
-  @artists.record(song.artist, play)
-  @songs.record(song, play)
+pub fn Plays.record_song(edit self, song: SongKey, plays: [Play]) {
+  @artists.record(song.artist, plays)
+  @songs.record(song, plays)
 }
 
-pub fn Plays.record_artist(edit self, artist: ArtistKey, play: Play) {
-  @artists.record(artist, play)
+pub fn Plays.record_artist(edit self, artist: ArtistKey, plays: [Play]) {
+  @artists.record(artist, plays)
 }
 
 // The latest play that may have been of this song.
@@ -62,8 +62,8 @@ pub spec fn has_carried(before: Plays, after: Plays, from: SongKey, to: SongKey)
 pub fn Plays.carry(edit self, from: SongKey, to: SongKey) {
   claim has_carried(old self, self, from, to)
 
-  for play in @untitled_plays(from.artist) { @record_artist(to.artist, play) }
-  for play in @songs.plays_of(from) { @record_song(to, play) }
+  @record_artist(to.artist, @untitled_plays(from.artist))
+  @record_song(to, @songs.plays_of(from))
 }
 
 // The artist's latest plays that no song accounts for. A build from before rests saved them, and

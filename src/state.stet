@@ -379,7 +379,7 @@ fn State.take_card(edit self, name: Name, category: Name, now: Minute) -> Card {
   position = @next_position(name, category, now)
   card = @catalog.send_to_back(category, position)
   station = @stations.get(name) else panic("a position was found for this station")
-  @plays.record_song(card.song, Play { station: station.number, minute: now })
+  @plays.record_song(card.song, [Play { station: station.number, minute: now }])
   card
 }
 
@@ -450,9 +450,13 @@ pub fn is_never_repeated_after_edit(
 
 // ## Snapshots
 
-// A snapshot is the commands that would set the state up again, and each station's plays.
+// A snapshot is the commands that would set the state up again, and then the plays. Stations are
+// saved in the order of their numbers, so they get the same ones back.
 pub type SnapshotRow =
   | command(Command)
+  | plays_of_artist(artist: ArtistKey, plays: List<Play>)
+  | plays_of_song(song: SongKey, plays: List<Play>)
+  // Earlier builds saved each station's plays after it, with its artists before its songs.
   | play(station: Name, artist: ArtistKey, minute: Minute)
   | song_play(station: Name, song: SongKey, minute: Minute)
 
@@ -472,22 +476,26 @@ pub State is state_machine.InRows {
       for category, rest in station.rests { save(:command(:set_rest(name, category, rest))) }
     }
 
-    @plays.artists.each_key((artist, plays) => {
-      for play in plays {
-        save(:play(@stations.key_at(play.station), artist, play.minute))
-      }
-    })
-
-    @plays.songs.each_key((song, plays) => {
-      for play in plays {
-        save(:song_play(@stations.key_at(play.station), song, play.minute))
-      }
-    })
+    @plays.artists.each_key((artist, plays) => save(:plays_of_artist(artist, plays)))
+    @plays.songs.each_key((song, plays) => save(:plays_of_song(song, plays)))
   }
 
   // The keys are made again, since the build that saved them may have told more spellings apart.
   fn restore(edit self, row: SnapshotRow) {
     // **New builds.** A saved play counts under this build's key, and a saved card gets its keys.
+    claim if row is :plays_of_artist(artist, plays) {
+      every play in plays {
+        is_as_late(@plays.artists.latest(key_of(Text(artist)), play.station), play.minute)
+      }
+    }
+
+    claim if row is :plays_of_song(song, plays) {
+      key = song_of(Text(song.artist), Text(song.title))
+      every play in plays {
+        is_as_late(@plays.songs.latest(key, play.station), play.minute)
+      }
+    }
+
     claim if row is :play(name, artist, minute) {
       is_as_late(@plays.artists.latest(key_of(Text(artist)), @stations[name].number), minute)
     }
@@ -519,15 +527,29 @@ pub State is state_machine.InRows {
 
         _ = @execute(command) catch _ { panic("a snapshot's commands succeed") }
       }
+      :plays_of_artist(artist, plays) => {
+        @check_stations(plays)
+        @plays.record_artist(key_of(Text(artist)), plays)
+      }
+      :plays_of_song(song, plays) => {
+        @check_stations(plays)
+        @plays.record_song(song_of(Text(song.artist), Text(song.title)), plays)
+      }
       :play(name, artist, minute) => {
         station = @stations.get(name) else panic("a station's row comes before its plays")
-        @plays.record_artist(key_of(Text(artist)), Play { station: station.number, minute })
+        @plays.record_artist(key_of(Text(artist)), [Play { station: station.number, minute }])
       }
       :song_play(name, song, minute) => {
         station = @stations.get(name) else panic("a station's row comes before its plays")
         key = song_of(Text(song.artist), Text(song.title))
-        @plays.record_song(key, Play { station: station.number, minute })
+        @plays.record_song(key, [Play { station: station.number, minute }])
       }
     }
+  }
+}
+
+fn State.check_stations(self, plays: [Play]) {
+  if plays.any(play => play.station >= @stations.size) {
+    panic("a station's row comes before its plays")
   }
 }

@@ -299,6 +299,20 @@ test "no take or edit needs much memory at once, however the plays are spread" (
   }
 }
 
+test "a snapshot holds a key once, however many stations have played it" {
+  var state = State()
+  expect state.run(:add_category("hits")) == "done"
+  expect state.run(:add_card("hits", card("a1", "ABBA"))) == "done"
+  for i in 0..100 {
+    expect state.run(:set_station(name("s{i}"), 60)) == "done"
+    expect state.run(:take_card(name("s{i}"), "hits", i)) == "a1"
+  }
+
+  var rows_of_plays = 0
+  through_snapshot(state).each_row(row => if row is not :command(_) { rows_of_plays += 1 })
+  expect rows_of_plays == 2
+}
+
 test may_grow {
   :remove_card("a1")                    => false
   :add_card("hits", card("a1", "ABBA")) => true

@@ -3,7 +3,7 @@ import ./play_table { Play }
 
 fn waterloo_at(minute: Minute) -> Plays {
   var plays = Plays()
-  plays.record_song(song_of("ABBA", "Waterloo"), Play { station: 0, minute })
+  plays.record_song(song_of("ABBA", "Waterloo"), [Play { station: 0, minute }])
   plays
 }
 
