@@ -18,6 +18,7 @@
 11. An edit never moves, loses or doubles a card, and never changes another card's artist or title.
 12. A card has both its old artist and title, or both its new ones, even after a crash.
 13. Rules 1 and 8 hold through an edit. A card that my station played counts as played under its new artist and title too.
+14. A refused edit changes nothing, and takes go on as before it.
 
 ## Other rules
 - There's no sign-in, so anyone who can reach the port may speak for any station and change any category. Cards, separations and rests are set over the protocol.

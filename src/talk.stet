@@ -6,6 +6,7 @@ import server/listener
 import server/state_machine
 import ./cards { Name, format_card }
 import ./catalog
+import ./editing
 import ./protocol { Request }
 import ./refusal { Refusal }
 import ./state { Command, Engine, Query, State, View }
@@ -121,6 +122,10 @@ fn respond(edit connection: listener.Connection, edit station: Name?, request: R
     :rest(category, minutes) => {
       name = station else fail Refusal.no_station
       _ = state_machine.execute(Engine, :set_rest(name, category, minutes))
+      "OK"
+    }
+    :change(command) if command is :edit_card(_) => {
+      editing.edit_if_room(command)
       "OK"
     }
     :change(command) => {

@@ -142,8 +142,8 @@ def a_card_is_edited_in_a_full_category():
 
 
 def an_edit_follows_every_station_or_is_refused_for_memory():
-    # Each of these edits gives 1,000 stations a play with the longest keys, so only a few fit.
-    labels = ["\ufdfa" * 66 + f"{i:02}" for i in range(50)]
+    # Each of these edits gives 1,000 stations a play with the longest keys, so they don't all fit.
+    labels = ["\ufdfa" * 65 + f"{i:04}" for i in range(2_000)]
     with Server("followed", STET_MEMORY="64M") as server:
         director = Client()
         director.expect("CATEGORY hits", "OK")
@@ -152,10 +152,12 @@ def an_edit_follows_every_station_or_is_refused_for_memory():
             director.expect(f"STATION s{i} 60", "OK")
             director.expect("TAKE hits", "CARD b1 Blondei | Call Me")
 
-        editors = {label: Client() for label in labels}
-        for label, editor in editors.items():
-            editor.send(f"EDIT b1 {label} | {label}")
-        replies = {label: editor.receive() for label, editor in editors.items()}
+        editors = [Client() for _ in range(50)]
+        replies = {}
+        for first in range(0, len(labels), len(editors)):
+            for label, editor in zip(labels[first:], editors):
+                editor.send(f"EDIT b1 {label} | {label}")
+            replies |= {label: editor.receive() for label, editor in zip(labels[first:], editors)}
         assert set(replies.values()) == {"OK", "ERR unavailable"}
         server.stop()
 
