@@ -1,5 +1,7 @@
 #!/usr/bin/env python3
 """Takes cards out of their categories, under a small memory limit."""
+import random
+import time
 from concurrent.futures import ThreadPoolExecutor
 
 from harness import Client, Server
@@ -36,6 +38,48 @@ def cards_can_move_every_week(how, left_each_week):
         director.expect("TAKE hits 0", "CARD a1 ABBA | Waterloo")
 
 
+def room_left(client):
+    """Counts the largest cards that can still be added."""
+    label = "\ufdfa" * 66
+    client.expect("CATEGORY filler", "OK")
+    count = 0
+    while True:
+        before = count
+        while client.ask(f"ADD filler f{count} {label} | {label}") == "OK":
+            count += 1
+        if count == before:
+            return count
+        time.sleep(1)  # A snapshot that's being written holds some memory.
+
+
+def cards_that_have_left_leave_their_room(seed):
+    """Whatever cards came and went, there's about as much room as on a new server."""
+    draw = random.Random(seed)
+    with Server(f"new-{seed}", STET_MEMORY="32M"):
+        room_when_new = room_left(Client())
+
+    with Server(f"history-{seed}", STET_MEMORY="32M"):
+        director, movers = Client(), [Client() for _ in range(16)]
+        cards = range(draw.randint(35_000, 40_000))
+        for stage in range(4):
+            categories = [f"k{stage}-{i}" for i in range(draw.randint(5, 200))]
+            director.expect_all([f"CATEGORY {category}" for category in categories])
+            if stage == 0:
+                jobs = [[f"ADD {draw.choice(categories)} c{n} A | S"] for n in cards]
+            else:
+                cards = draw.sample(cards, len(cards) - draw.randint(0, 10))
+                ways = [move, remove_and_add]
+                jobs = [draw.choice(ways)(n, draw.choice(categories)) for n in cards]
+            expect_in_parallel(movers, jobs)
+        expect_in_parallel(movers, [[f"REMOVE c{n}"] for n in cards])
+
+        # The allocator keeps up to 3 MB in pages that are partly used, however long the history.
+        room = room_left(director)
+        assert room >= 0.85 * room_when_new, f"{room} cards fit, and {room_when_new} did when new"
+
+
 cards_can_move_every_week(move, 0)
 cards_can_move_every_week(move, 1)
 cards_can_move_every_week(remove_and_add, 0)
+cards_that_have_left_leave_their_room(1)
+cards_that_have_left_leave_their_room(2)
