@@ -12,6 +12,8 @@ pub type Catalog {
   pub readonly rotations: Map<Name, List<Card>> = Map(),
   // The category of each card, by the card's id.
   pub readonly homes: Map<Name, Name> = Map(),
+  // The most cards that `homes` has held since it last gave back its spare room.
+  most_homes: Size = 0,
 }
   // **One category.** A card is listed only by its own category, and only once.
   claim every category, rotation in @rotations {
@@ -51,6 +53,7 @@ pub fn Catalog.add_card(edit self, category: Name, card: Card) {
   if @homes.size >= max_cards or rotation.size >= max_cards_in_category { fail Refusal.full }
   rotation.push(card)
   @homes[card.id] = category
+  @most_homes = max(@most_homes, @homes.size)
 }
 
 // Takes a card out of its category and puts it at the back of one, which may be the same.
@@ -77,7 +80,17 @@ pub fn Catalog.remove_card(edit self, id: Name) -> Card {
   home = @homes.swap_remove(id) else fail Refusal.no_such_card
   edit rotation = @rotations.get(home) else panic("a card's category exists")
   position = rotation.find_where(card => card.id == id) else panic("a card is in its category")
-  rotation.remove(position)
+  card = rotation.remove(position)
+
+  // A List or a Map keeps its room as it empties. Removing from a list takes as long as shrinking
+  // it, but `homes` mustn't shrink and grow again for each card that's moved.
+  if rotation.is_empty() or rotation.size.is_power_of_two() { rotation.shrink_to_fit() }
+  if @homes.size <= @most_homes / 4 {
+    @homes.shrink_to_fit()
+    @most_homes = @homes.size
+  }
+
+  card
 }
 
 // Puts a card in the place of the one that has its id, and returns that one.

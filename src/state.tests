@@ -149,7 +149,9 @@ fn State.step(edit self, step: Step, now: Minute) -> Text {
 fn through_snapshot(state: State) -> State {
   var restored = State()
   state.each_row(row => restored.restore(row))
-  expect restored == state
+  expect restored.catalog.rotations == state.catalog.rotations
+  expect restored.catalog.homes == state.catalog.homes
+  expect State { ..restored, catalog: state.catalog } == state
   restored
 }
 
