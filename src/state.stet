@@ -448,6 +448,31 @@ pub fn is_never_repeated_after_edit(
     and (card.song != edited.song or gap >= (station.rests.get(categories.1) else 0))
 }
 
+// A play that was saved with no title may have been of any of its artist's cards. So whatever comes
+// before one of them is edited, its new artist doesn't come early.
+pub fn is_never_repeated_after_upgrade(
+  take state: State,
+  name: Name,
+  category: Name,
+  minutes: (Minute, Minute),
+  artist: ArtistKey,
+  between: Command,
+  edited: Card,
+) -> Bool {
+  claim result
+
+  state.restore(:play(name, artist, minutes.0))
+  _ = state.execute(between) catch _ { none }
+  home = state.catalog.homes.get(edited.id) else return true
+  before = state.catalog.rotations[home].first_where(card => card.id == edited.id) else return false
+  if before.song.artist != key_of(Text(artist)) { return true }
+  _ = state.execute(:edit_card(edited)) catch _ { return false }
+  taken = state.execute(:take_card(name, category, minutes.1)) catch _ { return true }
+  gap = minutes.1 - minutes.0
+  taken is some(card)
+    and (card.song.artist != edited.song.artist or gap >= state.stations[name].separation)
+}
+
 // ## Snapshots
 
 // A snapshot is the commands that would set the state up again, and then the plays. Stations are

@@ -6,9 +6,9 @@ import ./cards { TitleKey }
 // With few of each, generated steps often meet.
 type Place = hits | gold
 type Caller = wxyz | kabc
-type Artist = abba | cher
+type Artist = abba | cher | queen
 type Song = sos | waterloo
-type Id = s1 | s2 | s3 | s4
+type Id = s1 | s2 | s3 | s4 | s5
 type Minutes = Int where 0 <= it <= 4
 
 table Spelling  | text: Str  | artist: Artist {
@@ -16,6 +16,7 @@ table Spelling  | text: Str  | artist: Artist {
   abba_dotted   | "A.B.B.A." | :abba
   cher          | "Cher"     | :cher
   cher_accented | "Ｃhér!"   | :cher
+  queen         | "Queen"    | :queen
 }
 
 table Title  | text: Str  | song: Song {
@@ -37,7 +38,7 @@ type Step =
   | restart
 
 data Entry { id: Id, spelling: Spelling, title: Title, place: Place }
-data Airing { caller: Caller, artist: Artist, song: Song, minute: Int }
+data Airing { caller: Caller, artist: Artist, song: Song?, minute: Int }  // An old one has no song.
 
 // All the cards are in one list, and every play is kept.
 type Model {
@@ -79,11 +80,15 @@ fn Model.step(edit self, step: Step, now: Int) -> Text {
     }
     :correct(id, spelling, title) => {
       edit entry = @entries.first_where(each => each.id == id) else return "refused"
-      played = @plays.filter(
-        play => play.artist == entry.spelling.artist and play.song == entry.title.song
-      )
+      played = @plays.filter(play => play.artist == entry.spelling.artist)
       for play in played {
-        @plays.push_unique(Airing { ..play, artist: spelling.artist, song: title.song })
+        if play.song is none {
+          @plays.push_unique(Airing { ..play, artist: spelling.artist })
+        }
+
+        if play.song == entry.title.song {
+          @plays.push_unique(Airing { ..play, artist: spelling.artist, song: title.song })
+        }
       }
 
       entry = Entry { ..entry, spelling, title }
@@ -155,17 +160,27 @@ fn through_snapshot(state: State) -> State {
   restored
 }
 
-test "the state agrees with a plain list of cards and plays" (steps: List<Step>) {
+test "the state agrees with a plain list of cards and plays" (
+  untitled: List<(Caller, Spelling, Minutes)>,
+  steps: List<Step>,
+) {
   var state = State(), model = Model {}, now = 0
   for place in Place.all { expect state.run(:add_category(name(place.name))) == "done" }
   for caller in Caller.all {
     expect state.run(:set_station(name(caller.name), 2)) == "done"
   }
 
+  // A build from before rests saved these.
+  for (caller, spelling, ago) in untitled {
+    state.restore(:play(name(caller.name), key_of(spelling.text), -ago))
+    model.plays.push(Airing { caller, artist: spelling.artist, song: none, minute: -ago })
+  }
+
   stock: List<Step> = [
     :add(:hits, :s1, :abba, :sos),
     :add(:hits, :s2, :cher, :sos),
     :add(:gold, :s3, :abba_dotted, :sos_dotted),
+    :add(:gold, :s4, :abba, :waterloo),
     :rest(:wxyz, :gold, 4),
   ]
   for step in stock + steps {
@@ -173,6 +188,16 @@ test "the state agrees with a plain list of cards and plays" (steps: List<Step>)
     if step is :set_clock_back { now -= 3 }
     if step is :restart { state = through_snapshot(state) }
     expect state.step(step, now) == model.step(step, now)
+
+    // A play that has cleared shows in no reply, until a longer separation makes it count again.
+    for caller in Caller.all {
+      number = state.stations[name(caller.name)].number
+      for artist in Artist.all {
+        played = model.plays.filter(play => play.caller == caller and play.artist == artist)
+        expect state.plays.artists.latest(key_of(artist.name), number)
+          == played.map(play => play.minute).max()
+      }
+    }
 
     for place in Place.all {
       query = Query { category: name(place.name), max_cards: Id.all.size }
