@@ -32,7 +32,7 @@
 - The Greek iota subscript (U+0345) counts as the letter ι, and not as an accent. The capital of "ᾳ" is "ΑΙ", so rule 7 keeps those one artist.
 - A station's separation covers all categories and all of its connections, and a new one applies to its earlier plays too.
 - An edit carries over no play of the old artist's other songs. So if "Blondei | Call Me" was played, correcting only "Blondei | Atomic" lets that air, and correcting "Call Me" holds both back.
-- A play that was saved with no title could have been of any of its artist's cards. While it's that artist's latest on a station, it counts for the new artist of any of them that's edited.
+- A play that was saved with no title could have been of any of its artist's cards. It counts for the new artist of any of them that's edited, and from then on follows that artist's cards too.
 - `DUE` is for the minute in which the server reads the rotation, which is after any wait for memory. Its numbers are exact, so one can be a little over the largest rest or separation if the clock was set back.
 - A station arrives when the server gets to its `TAKE`, which is after that connection's earlier requests have been answered.
 - The station at the front is served as soon as the minute comes, or within a second of a new or edited card, a shorter separation or a shorter rest. On an empty category it waits for a card.

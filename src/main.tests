@@ -1060,7 +1060,7 @@ test "a play that was saved with no title follows its artist's cards through edi
   })
 }
 
-test "a play with no title no longer follows a card once its artist has aired again" {
+test "a play with no title holds back an edited card for its own separation, and no longer" {
   with_old_data(untitled_waterloo, () => {
     move_clock(60m)
     set_up(["STATION wxyz 60", "ADD hits c1 ABBA | Believe"])

@@ -65,10 +65,6 @@ pub fn PlayTable.plays_of<K: Hashed>(self, key: K) -> List<Play> {
   @shards[shard_of(key)].get(key)?.plays() else []
 }
 
-pub fn PlayTable.any_key<K: Hashed>(self, matches: fn(K) -> Bool) -> Bool {
-  @shards.any(shard => shard.any((key, _) => matches(key)))
-}
-
 pub fn PlayTable.each_key<K: Hashed>(self, visit: fn(K, take List<Play>)) {
   for shard in @shards {
     for key, airings in shard { visit(key, airings.plays()) }
@@ -87,6 +83,20 @@ pub fn PlayTable.record<K: Hashed>(edit self, key: K, plays: [Play]) {
 
   first = plays.first() else return
   @shards[shard_of(key)].get_or_insert(key, :one(first.station, first.minute)).record_all(plays)
+}
+
+pub fn PlayTable.forget<K: Hashed>(edit self, key: K, station: StationNumber) {
+  claim @latest(key, station) is none
+  claim every other: K, number: StationNumber {
+    (other == key and number == station)
+      or @latest(other, number) == (old self).latest(other, number)
+  }
+
+  others = @plays_of(key).filter(play => play.station != station)
+  edit shard = @shards[shard_of(key)]
+  shard.swap_remove(key)
+  if shard.is_empty() or shard.size.is_power_of_two() { shard.shrink_to_fit() }
+  @record(key, others)
 }
 
 // One key's plays. A list would make a key that only one station has played cost half as much

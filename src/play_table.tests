@@ -3,10 +3,16 @@ type Few = Int where 0 <= it < 5
 
 fn Artist.key(self) -> ArtistKey { ArtistKey(@name) }
 
-test "a table gives the latest of each station's plays" (history: List<(Artist, Few, Minute)>) {
-  var table = PlayTable<ArtistKey>()
-  for (artist, station, minute) in history {
-    table.record(artist.key(), [Play { station: u16(station), minute }])
+test "a table gives the latest of each station's plays" (steps: List<(Artist, Few, Minute?)>) {
+  var table = PlayTable<ArtistKey>(), history = List<(Artist, Few, Minute)>()
+  for (artist, station, played) in steps {
+    if played is some(minute) {
+      table.record(artist.key(), [Play { station: u16(station), minute }])
+      history.push((artist, station, minute))
+    } else {
+      table.forget(artist.key(), u16(station))
+      history.retain(play => play.0 != artist or play.1 != station)
+    }
   }
 
   var listed = Map<ArtistKey, List<Play>>()

@@ -25,17 +25,29 @@ pub type State {
     every name, before in old @stations { @stations.get(name)?.number == before.number }
   }
   claim every artist: ArtistKey, number: StationNumber {
-    number < @stations.size or @plays.artists.latest(artist, number) is none
+    number < @stations.size or @plays.latest_of_artist(artist, number) is none
   }
   // **Memory.** Nothing makes a station forget a play, or makes a play look older.
   claim every method {
     every artist: ArtistKey, number: StationNumber {
-      is_as_late(@plays.artists.latest(artist, number), (old @plays).artists.latest(artist, number))
+      is_as_late(
+        @plays.latest_of_artist(artist, number),
+        (old @plays).latest_of_artist(artist, number),
+      )
     }
   }
   claim every method {
     every song: SongKey, number: StationNumber {
       is_as_late(@plays.songs.latest(song, number), (old @plays).songs.latest(song, number))
+    }
+  }
+  // A play with no title stays one, so that later edits carry it too.
+  claim every method except [restore] {
+    every artist: ArtistKey, number: StationNumber {
+      is_as_late(
+        @plays.untitled.latest(artist, number),
+        (old @plays).untitled.latest(artist, number),
+      )
     }
   }
 
@@ -62,7 +74,7 @@ pub shared port Engine = state_machine.Machine<State, Command, Query, Card?, Ref
 
 // The spec's rules, which are kept apart from `Station.can_air` so that each checks the other.
 spec fn played_too_recently(plays: Plays, station: Station, card: Card, now: Int) -> Bool {
-  plays.artists.latest(card.song.artist, station.number) is some(minute)
+  plays.latest_of_artist(card.song.artist, station.number) is some(minute)
     and now - minute < station.separation
 }
 
@@ -123,10 +135,11 @@ pub fn State.execute(edit self, command: Command) -> Card? fails Refusal {
   claim if succeeds and command is :take_card(name, _, now) and result is some(card) {
     station = (old @stations)[name]
     not played_too_recently(old @plays, station, card, now)
-      and @plays.artists.latest(card.song.artist, station.number) == now
+      and @plays.latest_of_artist(card.song.artist, station.number) == now
       and every artist: ArtistKey, number: StationNumber {
         (artist == card.song.artist and number == station.number)
-          or @plays.artists.latest(artist, number) == (old @plays).artists.latest(artist, number)
+          or @plays.latest_of_artist(artist, number)
+            == (old @plays).latest_of_artist(artist, number)
       }
   }
 
@@ -178,7 +191,7 @@ pub fn State.execute(edit self, command: Command) -> Card? fails Refusal {
         identical(after.rests, before.rests)
       } else {
         after.rests.is_empty()
-          and every artist: ArtistKey { @plays.artists.latest(artist, after.number) is none }
+          and every artist: ArtistKey { @plays.latest_of_artist(artist, after.number) is none }
       }
   }
 
@@ -338,8 +351,11 @@ pub fn State.look_up(self, query: Query) -> Listing {
 data Waits { artist: Wait, song: Wait }
 
 fn waits_of(plays: Plays, station: Station, category: Name, card: Card, now: Minute) -> Waits {
-  claim result.artist
-    == minutes_left(plays.artists.latest(card.song.artist, station.number), station.separation, now)
+  claim result.artist == minutes_left(
+    plays.latest_of_artist(card.song.artist, station.number),
+    station.separation,
+    now,
+  )
   claim result.song
     == minutes_left(plays.songs.latest(card.song, station.number), rest_in(station, category), now)
 
@@ -479,8 +495,8 @@ pub fn is_never_repeated_after_upgrade(
 // saved in the order of their numbers, so they get the same ones back.
 pub type SnapshotRow =
   | command(Command)
-  | plays_of_artist(artist: ArtistKey, plays: List<Play>)
   | plays_of_song(song: SongKey, plays: List<Play>)
+  | untitled_plays(artist: ArtistKey, plays: List<Play>)
   // Earlier builds saved each station's plays after it, with its artists before its songs.
   | play(station: Name, artist: ArtistKey, minute: Minute)
   | song_play(station: Name, song: SongKey, minute: Minute)
@@ -501,16 +517,16 @@ pub State is state_machine.InRows {
       for category, rest in station.rests { save(:command(:set_rest(name, category, rest))) }
     }
 
-    @plays.artists.each_key((artist, plays) => save(:plays_of_artist(artist, plays)))
+    @plays.untitled.each_key((artist, plays) => save(:untitled_plays(artist, plays)))
     @plays.songs.each_key((song, plays) => save(:plays_of_song(song, plays)))
   }
 
   // The keys are made again, since the build that saved them may have told more spellings apart.
   fn restore(edit self, row: SnapshotRow) {
     // **New builds.** A saved play counts under this build's key, and a saved card gets its keys.
-    claim if row is :plays_of_artist(artist, plays) {
+    claim if row is :untitled_plays(artist, plays) {
       every play in plays {
-        is_as_late(@plays.artists.latest(key_of(Text(artist)), play.station), play.minute)
+        is_as_late(@plays.untitled.latest(key_of(Text(artist)), play.station), play.minute)
       }
     }
 
@@ -522,7 +538,7 @@ pub State is state_machine.InRows {
     }
 
     claim if row is :play(name, artist, minute) {
-      is_as_late(@plays.artists.latest(key_of(Text(artist)), @stations[name].number), minute)
+      is_as_late(@plays.untitled.latest(key_of(Text(artist)), @stations[name].number), minute)
     }
 
     claim if row is :song_play(name, song, minute) {
@@ -552,9 +568,9 @@ pub State is state_machine.InRows {
 
         _ = @execute(command) catch _ { panic("a snapshot's commands succeed") }
       }
-      :plays_of_artist(artist, plays) => {
+      :untitled_plays(artist, plays) => {
         @check_stations(plays)
-        @plays.record_artist(key_of(Text(artist)), plays)
+        @plays.record_untitled(key_of(Text(artist)), plays)
       }
       :plays_of_song(song, plays) => {
         @check_stations(plays)
@@ -562,12 +578,12 @@ pub State is state_machine.InRows {
       }
       :play(name, artist, minute) => {
         station = @stations.get(name) else panic("a station's row comes before its plays")
-        @plays.record_artist(key_of(Text(artist)), [Play { station: station.number, minute }])
+        @plays.record_untitled(key_of(Text(artist)), [Play { station: station.number, minute }])
       }
       :song_play(name, song, minute) => {
         station = @stations.get(name) else panic("a station's row comes before its plays")
         key = song_of(Text(song.artist), Text(song.title))
-        @plays.record_song(key, [Play { station: station.number, minute }])
+        @plays.find_title(key, Play { station: station.number, minute })
       }
     }
   }

@@ -194,7 +194,7 @@ test "the state agrees with a plain list of cards and plays" (
       number = state.stations[name(caller.name)].number
       for artist in Artist.all {
         played = model.plays.filter(play => play.caller == caller and play.artist == artist)
-        expect state.plays.artists.latest(key_of(artist.name), number)
+        expect state.plays.latest_of_artist(key_of(artist.name), number)
           == played.map(play => play.minute).max()
       }
     }
@@ -337,7 +337,7 @@ test "a snapshot holds a key once, however many stations have played it" {
 
   var rows_of_plays = 0
   through_snapshot(state).each_row(row => if row is not :command(_) { rows_of_plays += 1 })
-  expect rows_of_plays == 2
+  expect rows_of_plays == 1
 }
 
 test may_grow {

@@ -44,7 +44,7 @@ pub fn Station.can_air(self, plays: Plays, song: SongKey, rest: Rest, now: Minut
 }
 
 pub fn Station.artist_wait(self, plays: Plays, artist: ArtistKey, now: Minute) -> Wait {
-  time_left(plays.artists.latest(artist, @number), @separation, now)
+  time_left(plays.latest_of_artist(artist, @number), @separation, now)
 }
 
 pub fn Station.song_wait(self, plays: Plays, song: SongKey, rest: Rest, now: Minute) -> Wait {
