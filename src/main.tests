@@ -1128,3 +1128,15 @@ test "a play that an earlier build saved with its title follows no other song" {
     expect send("director", "TAKE hits 0") == "CARD c1 Cher | Believe"
   })
 }
+
+// ## Categories that don't exist
+
+test "stations that take at once from a category that doesn't exist are all told so" {
+  request = each("TAKE nope 0", "TAKE nope 5", "TAKE nope")
+  with_server(() => {
+    for i in 0..20 { sign_on("s{i}", 60) }
+    replies = simulate(only: [], () => tasks.map_index(20, i => send("s{i}", request)))
+    expect replies == List.filled(20, "ERR no_such_category")
+    expect send("stranger", request) == "ERR no_station"
+  })
+}
