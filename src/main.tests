@@ -1140,3 +1140,28 @@ test "stations that take at once from a category that doesn't exist are all told
     expect send("stranger", request) == "ERR no_station"
   })
 }
+
+type Seconds = Int where 0 <= it <= 3
+type Patiences = List<Seconds> where it.size <= 4
+
+test "behind a slow save, a take times out punctually, and only if its category exists" (
+  category_exists: Bool,
+  patiences: Patiences,
+) {
+  with_server(() => {
+    set_up(["CATEGORY {if category_exists { "hits" } else { "gold" }}"])
+    for i in 0..=patiences.size { sign_on("s{i}", 60) }
+    set_disk_fault(:slow(20s))
+    expect send("director", "CATEGORY new") == ""
+    expect send("s{patiences.size}", "TAKE hits") == ""  // It has the turn, and waits for the save.
+
+    replies = tasks.map_index(patiences.size, i => {
+      write_bytes("s{i}", "TAKE hits {patiences[i]}\n", 1s * patiences[i] + 200ms)
+        .bytes()
+        .utf8_lossy()
+    })
+
+    expected: Text = if category_exists { "TIMEOUT\n" } else { "ERR no_such_category\n" }
+    expect replies == List.filled(patiences.size, expected)
+  })
+}

@@ -5,7 +5,7 @@ import server/state_machine
 import ./cards { Card, Name }
 import ./lines { Lines, Turn }
 import ./refusal { Refusal }
-import ./state { Command, Engine, Query, State }
+import ./state { Command, Engine, Listing, Query, State }
 import ./station { minute_of }
 
 // How often the station that has the turn tries again. That covers everything that can end its
@@ -45,6 +45,15 @@ pub fn wait_for_card(
     } else {
       try_to_take never returned some(_)
     }
+  }
+
+  // A station is only sent away to try later if the engine has found its category.
+  claim if succeeds and result is none {
+    listener.is_draining returned true
+      or try_to_take returned none
+      or any state_machine.look_up<State, Command, Query, Card?, Refusal, Listing>(_, query) returned listing {
+        query.category == category and listing is not :no_such_category
+      }
   }
 
   // Nothing may wait between here and the line, or a later station could get in first.
