@@ -37,6 +37,7 @@
 - A station arrives when the server gets to its `TAKE`, which is after that connection's earlier requests have been answered.
 - The station at the front is served as soon as the minute comes, or within a second of a new or edited card, a shorter separation or a shorter rest. On an empty category it waits for a card.
 - `TAKE` with 0 seconds never waits, so it gets `TIMEOUT` if anyone is ahead, even a station whose take is just being saved. A take that's already being saved when its time runs out still gets its card.
+- A `TAKE` from a category that doesn't exist gets `ERR no_such_category`, whoever is ahead. One that runs out of time while its category is being created may get `TIMEOUT`, even if that `CATEGORY` then fails.
 - A waiting station that closes its connection, or just its sending side, leaves the line and gets no reply. A `TAKE` that needn't wait is carried out even if its station has already closed.
 - Each reply is sent as soon as it's ready, even if more requests have arrived. If a client sends several and disconnects without reading, the later ones may not be carried out.
 - A shutdown sends `ERR unavailable` to every station that's waiting. Places in line don't survive a restart.

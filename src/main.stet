@@ -41,6 +41,7 @@ pub fn serve(host: net.Host, port: net.Port, folder: Path) {
     look_up: State.look_up,
     serve: () => listen(host, port),
     precheck: State.precheck,
+    keys: state.keys,
   )
 }
 

@@ -66,7 +66,7 @@ pub Command is Bytes { is_saved = true }
 // Asks for a line for each of a category's cards, if there are no more than the caller has memory
 // for. The cards aren't copied, since a key can be ten times as long as its artist.
 pub data Query { category: Name, max_cards: Size, view: View = :cards }
-pub type View = cards | waits(station: Name, now: Minute)
+pub type View = cards | waits(station: Name, now: Minute) | existence  // The last has no lines.
 pub type Listing = lines(List<Text>) | too_many(count: Size) | no_such_category | no_station
 
 // A take answers with its card, and any other command with none.
@@ -315,6 +315,16 @@ pub fn State.precheck(self, command: Command) fails Refusal {
   if command is :take_card(station, category, now) { _ = @next_position(station, category, now) }
 }
 
+// A station whose time has run out asks whether its category exists, and mustn't wait for the disk.
+// No category is ever removed, so at worst it gets TIMEOUT for one that a failure then undoes.
+pub const keys = state_machine.Keys<Query, Card?> { changed_by: no_keys, read_by: key_read_by }
+
+fn no_keys(_answer: Card?) -> List<Text> { [] }
+
+fn key_read_by(query: Query) -> Text? {
+  if query.view is :existence { "existence" } else { none }
+}
+
 // The minutes from now until a gap after a play is over.
 spec fn minutes_left(last_play: Minute?, gap: Int, now: Int) -> Int {
   if last_play is some(minute) { max(minute + gap - now, 0) } else { 0 }
@@ -322,6 +332,7 @@ spec fn minutes_left(last_play: Minute?, gap: Int, now: Int) -> Int {
 
 pub fn State.look_up(self, query: Query) -> Listing {
   claim never panics
+  claim (result is :no_such_category) == not @catalog.rotations.has(query.category)
 
   // **Due.** There's a line for each card, in order, with that card's waits.
   claim if query.view is :waits(name, now)
@@ -334,8 +345,12 @@ pub fn State.look_up(self, query: Query) -> Listing {
   }
 
   rotation = @catalog.rotations.get(query.category) else return :no_such_category
-  if rotation.size > query.max_cards { return :too_many(rotation.size) }
+  if query.view is not :existence and rotation.size > query.max_cards {
+    return :too_many(rotation.size)
+  }
+
   match query.view {
+    :existence => :lines([])
     :cards => :lines(rotation.map(card => format_card(card)))
     :waits(name, now) => {
       station = @stations.get(name) else return :no_station

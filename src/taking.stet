@@ -51,14 +51,21 @@ pub fn wait_for_card(
   claim if succeeds and result is none {
     listener.is_draining returned true
       or try_to_take returned none
-      or any state_machine.look_up<State, Command, Query, Card?, Refusal, Listing>(_, query) returned listing {
+      or any state_machine.look_up<State, Command, Query, Card?, Refusal, Listing>(
+        _, query,
+      ) returned listing {
         query.category == category and listing is not :no_such_category
       }
   }
 
   // Nothing may wait between here and the line, or a later station could get in first.
   arrival = Clock.monotonic()
-  turn = try lines.wait_for_turn(edit connection, category, timeout)
+  turn = lines.wait_for_turn(edit connection, category, timeout) else {
+    // Those ahead may have been in line for a category that doesn't exist.
+    listing = state_machine.look_up(Engine, Query { category, max_cards: 0, view: :existence })
+    if listing is :no_such_category { fail Refusal.no_such_category }
+    return none
+  }
 
   // A shutdown sends away the stations ahead of this one, so it mustn't be served then either.
   while not listener.is_draining() {

@@ -146,6 +146,7 @@ fn list(edit connection: listener.Connection, category: Name, waits_on: Name?) -
   // Waits are asked for in the minute that the clock last showed.
   claim before state_machine.look_up<State, Command, Query>(_, query) {
     query.category == category and match query.view {
+      :existence => false
       :cards => waits_on is none
       :waits(name, minute) =>
         waits_on == name and last Clock.now returned moment and minute == minute_of(moment)
