@@ -1,5 +1,6 @@
 #!/usr/bin/env python3
 """Lists large categories under a small memory limit."""
+import random
 import time
 
 from harness import Client, Server
@@ -21,4 +22,24 @@ def a_full_category_of_ordinary_cards_is_listed():
         expect_listed_at_once(client, [f"c{n} Artist {n} | Song {n}" for n in range(10_000)])
 
 
+def a_listing_that_fits_is_given(seed):
+    """Whatever the cards are, room for a few copies of the reply is enough."""
+    draw = random.Random(seed)
+    widths = [draw.choice([1, 8, 40, most]) for most in [64, 200, 200]]
+    cards = [
+        "{} {} | {}".format(*[str(n).zfill(draw.randint(1, width)) for width in widths])
+        for n in range(draw.randint(7_000, 10_000))
+    ]
+    reply_size = sum(len(card) + 1 for card in cards)
+    data_size = (4 << 20) + 400 * len(cards) + 2 * reply_size
+    limit = (data_size + 5 * reply_size) / 0.7
+    with Server(f"drawn-{seed}", STET_MEMORY=f"{int(limit) >> 20}M"):
+        client = Client()
+        client.expect_all(["STATION wxyz 60", "CATEGORY big"])
+        client.expect_all([f"ADD big {card}" for card in cards])
+        expect_listed_at_once(client, cards)
+
+
 a_full_category_of_ordinary_cards_is_listed()
+for seed in range(8):
+    a_listing_that_fits_is_given(seed)
