@@ -42,6 +42,7 @@
 - Each reply is sent as soon as it's ready, even if more requests have arrived. If a client sends several and disconnects without reading, the later ones may not be carried out.
 - A shutdown sends `ERR unavailable` to every station that's waiting. Places in line don't survive a restart.
 - A `STATION` that gets an `ERR` leaves the connection speaking for the station that it did before, if any.
-- When memory is short, `REMOVE` is the only change that's accepted, so takes, `REST` and `EDIT` get `ERR unavailable` too. `LIST` and `DUE` still work if the listing, at about 2.5 KB a card, fits in about a twentieth of the memory limit along with the open connections. Otherwise they wait up to 30 seconds, and then get the same. `STATION` is a change, so only a connection that already has a station can use `DUE` then.
+- When memory is short, `REMOVE` is the only change that's accepted, so takes, `REST` and `EDIT` get `ERR unavailable` too. `STATION` is a change, so only a connection that already has a station can use `DUE` then.
+- `LIST` and `DUE` need about 250 bytes for an ordinary card, and up to 1.7 KB for the longest. They work if that fits in three quarters of the memory limit along with the data and the open connections, even when changes are refused. Otherwise they wait up to 30 seconds, and then get `ERR unavailable`.
 - Stations and categories can't be removed.
 - A connection is closed after 24 hours of silence between requests, or if a line takes over 30 seconds to arrive. Waiting for a card doesn't count as silence.

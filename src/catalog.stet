@@ -5,7 +5,7 @@ import ./refusal { Refusal }
 // Loading a snapshot checks these too, so don't lower them once there's data.
 const max_categories = 1_000
 const max_cards = 100_000
-pub const max_cards_in_category = 10_000
+const max_cards_in_category = 10_000
 
 pub type Catalog {
   // Each category's cards, with the next one to be offered first.

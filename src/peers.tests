@@ -114,8 +114,8 @@ fn audit_cards() {
 // Returns none if the run ended meanwhile.
 fn ids_in_all_categories() -> List<Text>? {
   replies = state_machine.call_all(Engine, [
-    :look_up(Query { category: "hits", max_cards: 100 }),
-    :look_up(Query { category: "gold", max_cards: 100 }),
+    :look_up(Query { category: "hits", max_memory: 64 << 10 }),
+    :look_up(Query { category: "gold", max_memory: 64 << 10 }),
   ])
   if tasks.is_canceled() { return none }
 

@@ -63,11 +63,11 @@ pub type Command =
 
 pub Command is Bytes { is_saved = true }
 
-// Asks for a line for each of a category's cards, if there are no more than the caller has memory
-// for. The cards aren't copied, since a key can be ten times as long as its artist.
-pub data Query { category: Name, max_cards: Size, view: View = :cards }
+// Asks for a line for each of a category's cards, if sending them takes no more memory than the
+// caller has. The cards aren't copied, since a key can be ten times as long as its artist.
+pub data Query { category: Name, max_memory: Int, view: View = :cards }
 pub type View = cards | waits(station: Name, now: Minute) | existence  // The last has no lines.
-pub type Listing = lines(List<Text>) | too_many(count: Size) | no_such_category | no_station
+pub type Listing = lines(List<Text>) | too_large(memory: Int) | no_such_category | no_station
 
 // A take answers with its card, and any other command with none.
 pub shared port Engine = state_machine.Machine<State, Command, Query, Card?, Refusal, Listing>
@@ -338,17 +338,15 @@ pub fn State.look_up(self, query: Query) -> Listing {
   claim if query.view is :waits(name, now)
       and @stations.get(name) is some(station)
       and @catalog.rotations.get(query.category) is some(rotation)
-      and rotation.size <= query.max_cards {
+      and memory_to_list(rotation, query.view) <= query.max_memory {
     result is :lines(lines) and lines.size == rotation.size and every i, card in rotation {
       lines[i] == format_waits(card, waits_of(@plays, station, query.category, card, now))
     }
   }
 
   rotation = @catalog.rotations.get(query.category) else return :no_such_category
-  if query.view is not :existence and rotation.size > query.max_cards {
-    return :too_many(rotation.size)
-  }
-
+  memory = memory_to_list(rotation, query.view)
+  if memory > query.max_memory { return :too_large(memory) }
   match query.view {
     :existence => :lines([])
     :cards => :lines(rotation.map(card => format_card(card)))
@@ -361,6 +359,18 @@ pub fn State.look_up(self, query: Query) -> Listing {
       )
     }
   }
+}
+
+// Enough for the lines, for their copies on the way to the client, and for the lists that hold
+// them.
+fn memory_to_list(rotation: [Card], view: View) -> Int {
+  text_size = match view {
+    :existence => return 0
+    :cards => rotation.sum(card => card.id.size + card.artist.size + card.title.size + 5)
+    :waits(_, _) => rotation.sum(card => card.id.size + 41)  // A wait has up to 19 digits.
+  }
+
+  3 * text_size + 80 * rotation.size
 }
 
 data Waits { artist: Wait, song: Wait }

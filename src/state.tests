@@ -200,7 +200,7 @@ test "the state agrees with a plain list of cards and plays" (
     }
 
     for place in Place.all {
-      query = Query { category: name(place.name), max_cards: Id.all.size }
+      query = Query { category: name(place.name), max_memory: 64 << 10 }
       :lines(lines) = state.look_up(query) else panic("the category can't be listed")
       expect lines == model.entries
         .filter(entry => entry.place == place)

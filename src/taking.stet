@@ -62,7 +62,7 @@ pub fn wait_for_card(
   arrival = Clock.monotonic()
   turn = lines.wait_for_turn(edit connection, category, timeout) else {
     // Those ahead may have been in line for a category that doesn't exist.
-    listing = state_machine.look_up(Engine, Query { category, max_cards: 0, view: :existence })
+    listing = state_machine.look_up(Engine, Query { category, max_memory: 0, view: :existence })
     if listing is :no_such_category { fail Refusal.no_such_category }
     return none
   }

@@ -5,7 +5,6 @@ import net
 import server/listener
 import server/state_machine
 import ./cards { Name, format_card }
-import ./catalog
 import ./editing
 import ./protocol { Request }
 import ./refusal { Refusal }
@@ -15,11 +14,8 @@ import ./taking
 
 const max_line_size = 1_024
 
-// Enough for the largest card's line, and for its copy in the reply.
-const memory_per_listed_card = 2_048
-
-// The listener needs no reservation for up to 64 KB.
-const max_cards_unreserved = (64 << 10) / memory_per_listed_card
+// The listener needs no reservation for this much.
+const unreserved_memory = 64 << 10
 
 pub const options: listener.Options = listener.Options {
   idle_timeout: 24h,  // A station stays connected between songs, and through a talk show.
@@ -140,8 +136,8 @@ fn respond(edit connection: listener.Connection, edit station: Name?, request: R
   }
 }
 
-// Lists a category's cards, or their waits on a station. It reserves memory by the category's size,
-// so that a small one can still be listed when memory is short.
+// Lists a category's cards, or their waits on a station. It reserves memory by the size of the
+// reply, so that it's only refused if that wouldn't fit.
 fn list(edit connection: listener.Connection, category: Name, waits_on: Name?) -> Text {
   // Waits are asked for in the minute that the clock last showed.
   claim before state_machine.look_up<State, Command, Query>(_, query) {
@@ -153,20 +149,18 @@ fn list(edit connection: listener.Connection, category: Name, waits_on: Name?) -
     }
   }
 
-  var max_cards: Size = max_cards_unreserved
+  var max_memory = unreserved_memory
   loop {
     // The clock is read for each try, since the wait for memory can run into another minute.
     view: View = if waits_on is some(name) { :waits(name, minute_of(Clock.now())) } else { :cards }
-    match state_machine.look_up(Engine, Query { category, max_cards, view }) {
+    match state_machine.look_up(Engine, Query { category, max_memory, view }) {
       :lines(lines) => return format_listing(lines)
       :no_such_category => fail Refusal.no_such_category
       :no_station => fail Refusal.no_station
-      :too_many(count) => {
+      :too_large(memory) => {
         // The margin is for cards that are added before the next try.
-        max_cards = min(count + count / 4, catalog.max_cards_in_category)
-        connection.reserve_memory(max_cards * memory_per_listed_card) catch :full {
-          return "ERR unavailable"
-        }
+        max_memory = memory + memory / 8
+        connection.reserve_memory(max_memory) catch :full { return "ERR unavailable" }
       }
     }
   }

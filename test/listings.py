@@ -33,7 +33,7 @@ def a_listing_that_fits_is_given(seed):
     reply_size = sum(len(card) + 1 for card in cards)
     data_size = (4 << 20) + 400 * len(cards) + 2 * reply_size
     limit = (data_size + 5 * reply_size) / 0.7
-    with Server(f"drawn-{seed}", STET_MEMORY=f"{int(limit) >> 20}M"):
+    with Server(f"drawn-{seed}", STET_MEMORY=f"{max(int(limit) >> 20, 16)}M"):
         client = Client()
         client.expect_all(["STATION wxyz 60", "CATEGORY big"])
         client.expect_all([f"ADD big {card}" for card in cards])

@@ -205,7 +205,7 @@ def cards_can_be_removed_when_memory_is_short():
         added = []
         for first in range(0, 100_000, len(loaders)):
             for number, loader in enumerate(loaders, first):
-                loader.send(f"ADD c{number // 1_000 % 10} {card_id(number)} {label} | {label}")
+                loader.send(f"ADD c{number // 10_000} {card_id(number)} {label} | {label}")
             replies = [loader.receive() for loader in loaders]
             added += [card_id(n) for n, reply in enumerate(replies, first) if reply == "OK"]
             if set(replies) != {"OK"}:
