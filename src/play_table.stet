@@ -28,7 +28,7 @@ pub type PlayTable<K: Hashed> { shards: [Map<K, Airings>; shard_count] }
 
 pub fn PlayTable.new<K: Hashed>() -> PlayTable<K> {
   claim every key: K {
-    every station: StationNumber { result.latest(key, station) is none }
+    every station: StationNumber { result.played_at(key, station) is none }
   }
 
   PlayTable { shards: [Map<K, Airings>(); shard_count] }
@@ -52,7 +52,14 @@ pub spec fn latest_in(plays: [Play], station: StationNumber) -> Minute? {
 
 fn shard_of<K: Hashed>(key: K) -> Size { Int(key.hash() % shard_count) }
 
+// What `latest` returns. Other modules' proofs use this, and are quicker for not seeing inside it.
+pub spec fn PlayTable.played_at<K: Hashed>(self, key: K, station: StationNumber) -> Minute? {
+  opaque
+  if @shards[shard_of(key)].get(key) is some(airings) { airings.minute_on(station) } else { none }
+}
+
 pub fn PlayTable.latest<K: Hashed>(self, key: K, station: StationNumber) -> Minute? {
+  claim result == @played_at(key, station)
   claim never panics
 
   (try @shards[shard_of(key)].get(key)).minute_on(station)
@@ -60,7 +67,7 @@ pub fn PlayTable.latest<K: Hashed>(self, key: K, station: StationNumber) -> Minu
 
 // Each station's latest play of the key.
 pub fn PlayTable.plays_of<K: Hashed>(self, key: K) -> List<Play> {
-  claim every station: StationNumber { latest_in(result, station) == @latest(key, station) }
+  claim every station: StationNumber { latest_in(result, station) == @played_at(key, station) }
 
   @shards[shard_of(key)].get(key)?.plays() else []
 }
@@ -71,32 +78,48 @@ pub fn PlayTable.each_key<K: Hashed>(self, visit: fn(K, take List<Play>)) {
   }
 }
 
+pub spec fn has_recorded<K: Hashed>(
+  before: PlayTable<K>,
+  after: PlayTable<K>,
+  key: K,
+  plays: [Play],
+) -> Bool {
+  every each: K, station: StationNumber {
+    was = before.played_at(each, station)
+    after.played_at(each, station)
+      == if each == key { later(was, latest_in(plays, station)) } else { was }
+  }
+}
+
 // An edit or a snapshot can bring two plays under one key, so this keeps the later.
 pub fn PlayTable.record<K: Hashed>(edit self, key: K, plays: [Play]) {
-  claim every station: StationNumber {
-    @latest(key, station) == later((old self).latest(key, station), latest_in(plays, station))
-  }
-
-  claim every other: K, station: StationNumber {
-    other == key or @latest(other, station) == (old self).latest(other, station)
-  }
+  claim has_recorded(old self, self, key, plays)
 
   first = plays.first() else return
   @shards[shard_of(key)].get_or_insert(key, :one(first.station, first.minute)).record_all(plays)
 }
 
 pub fn PlayTable.forget<K: Hashed>(edit self, key: K, station: StationNumber) {
-  claim @latest(key, station) is none
+  claim @played_at(key, station) is none
   claim every other: K, number: StationNumber {
     (other == key and number == station)
-      or @latest(other, number) == (old self).latest(other, number)
+      or @played_at(other, number) == (old self).played_at(other, number)
   }
 
   others = @plays_of(key).filter(play => play.station != station)
+  @remove(key)
+  @record(key, others)
+}
+
+fn PlayTable.remove<K: Hashed>(edit self, key: K) {
+  claim every each: K, station: StationNumber {
+    @played_at(each, station)
+      == if each == key { none } else { (old self).played_at(each, station) }
+  }
+
   edit shard = @shards[shard_of(key)]
   shard.swap_remove(key)
   if shard.is_empty() or shard.size.is_power_of_two() { shard.shrink_to_fit() }
-  @record(key, others)
 }
 
 // One key's plays. A list would make a key that only one station has played cost half as much

@@ -1,7 +1,7 @@
 // What every station has played. No play is ever dropped, since a longer separation or rest could
 // make an old one count again.
 import ./cards { ArtistKey, SongKey }
-import ./play_table { Play, PlayTable, later }
+import ./play_table { Play, PlayTable, has_recorded, later }
 import ./station { Minute, StationNumber }
 
 pub type Plays {
@@ -13,15 +13,19 @@ pub type Plays {
 }
   // A play of a song is a play of its artist too, so a rest of 0 holds nothing back by itself.
   claim every song: SongKey, station: StationNumber {
-    is_as_late(@titled.latest(song.artist, station), @songs.latest(song, station))
+    is_as_late(@titled.played_at(song.artist, station), @songs.played_at(song, station))
   }
 
 pub spec fn is_as_late(play: Minute?, other: Minute?) -> Bool { later(play, other) == play }
 
 pub fn Plays.new() -> Plays { Plays {} }
 
+pub spec fn Plays.artist_played_at(self, artist: ArtistKey, station: StationNumber) -> Minute? {
+  later(@titled.played_at(artist, station), @untitled.played_at(artist, station))
+}
+
 pub fn Plays.latest_of_artist(self, artist: ArtistKey, station: StationNumber) -> Minute? {
-  claim result == later(@titled.latest(artist, station), @untitled.latest(artist, station))
+  claim result == @artist_played_at(artist, station)
 
   titled = @titled.latest(artist, station)
   untitled = @untitled.latest(artist, station) else return titled
@@ -29,6 +33,10 @@ pub fn Plays.latest_of_artist(self, artist: ArtistKey, station: StationNumber) -
 }
 
 pub fn Plays.record_song(edit self, song: SongKey, plays: [Play]) {
+  claim has_recorded(old @songs, @songs, song, plays)
+  claim has_recorded(old @titled, @titled, song.artist, plays)
+  claim identical(@untitled, old @untitled)
+
   @titled.record(song.artist, plays)
   @songs.record(song, plays)
 }
@@ -49,20 +57,21 @@ pub fn Plays.find_title(edit self, song: SongKey, play: Play) {
 // What may have been played as `from` now counts for `to` too, and nothing else has changed.
 pub spec fn has_carried(before: Plays, after: Plays, from: SongKey, to: SongKey) -> Bool {
   every station: StationNumber {
-    played = before.songs.latest(from, station)
-    untitled = before.untitled.latest(from.artist, station)
-    after.songs.latest(to, station) == later(before.songs.latest(to, station), played)
-      and after.titled.latest(to.artist, station)
-        == later(before.titled.latest(to.artist, station), played)
-      and after.untitled.latest(to.artist, station)
-        == later(before.untitled.latest(to.artist, station), untitled)
+    played = before.songs.played_at(from, station)
+    untitled = before.untitled.played_at(from.artist, station)
+    after.songs.played_at(to, station) == later(before.songs.played_at(to, station), played)
+      and after.titled.played_at(to.artist, station)
+        == later(before.titled.played_at(to.artist, station), played)
+      and after.untitled.played_at(to.artist, station)
+        == later(before.untitled.played_at(to.artist, station), untitled)
       and every song: SongKey {
-        song == to or after.songs.latest(song, station) == before.songs.latest(song, station)
+        song == to or after.songs.played_at(song, station) == before.songs.played_at(song, station)
       }
       and every artist: ArtistKey {
         artist == to.artist
-          or (after.titled.latest(artist, station) == before.titled.latest(artist, station)
-            and after.untitled.latest(artist, station) == before.untitled.latest(artist, station))
+          or (after.titled.played_at(artist, station) == before.titled.played_at(artist, station)
+            and after.untitled.played_at(artist, station)
+              == before.untitled.played_at(artist, station))
       }
   }
 }

@@ -25,28 +25,28 @@ pub type State {
     every name, before in old @stations { @stations.get(name)?.number == before.number }
   }
   claim every artist: ArtistKey, number: StationNumber {
-    number < @stations.size or @plays.latest_of_artist(artist, number) is none
+    number < @stations.size or @plays.artist_played_at(artist, number) is none
   }
   // **Memory.** Nothing makes a station forget a play, or makes a play look older.
   claim every method {
     every artist: ArtistKey, number: StationNumber {
       is_as_late(
-        @plays.latest_of_artist(artist, number),
-        (old @plays).latest_of_artist(artist, number),
+        @plays.artist_played_at(artist, number),
+        (old @plays).artist_played_at(artist, number),
       )
     }
   }
   claim every method {
     every song: SongKey, number: StationNumber {
-      is_as_late(@plays.songs.latest(song, number), (old @plays).songs.latest(song, number))
+      is_as_late(@plays.songs.played_at(song, number), (old @plays).songs.played_at(song, number))
     }
   }
   // A play with no title stays one, so that later edits carry it too.
   claim every method except [restore] {
     every artist: ArtistKey, number: StationNumber {
       is_as_late(
-        @plays.untitled.latest(artist, number),
-        (old @plays).untitled.latest(artist, number),
+        @plays.untitled.played_at(artist, number),
+        (old @plays).untitled.played_at(artist, number),
       )
     }
   }
@@ -74,14 +74,14 @@ pub shared port Engine = state_machine.Machine<State, Command, Query, Card?, Ref
 
 // The spec's rules, which are kept apart from `Station.can_air` so that each checks the other.
 spec fn played_too_recently(plays: Plays, station: Station, card: Card, now: Int) -> Bool {
-  plays.latest_of_artist(card.song.artist, station.number) is some(minute)
+  plays.artist_played_at(card.song.artist, station.number) is some(minute)
     and now - minute < station.separation
 }
 
 spec fn rest_in(station: Station, category: Name) -> Int { station.rests.get(category) else 0 }
 
 spec fn is_resting(plays: Plays, station: Station, category: Name, card: Card, now: Int) -> Bool {
-  plays.songs.latest(card.song, station.number) is some(minute)
+  plays.songs.played_at(card.song, station.number) is some(minute)
     and now - minute < rest_in(station, category)
 }
 
@@ -135,11 +135,11 @@ pub fn State.execute(edit self, command: Command) -> Card? fails Refusal {
   claim if succeeds and command is :take_card(name, _, now) and result is some(card) {
     station = (old @stations)[name]
     not played_too_recently(old @plays, station, card, now)
-      and @plays.latest_of_artist(card.song.artist, station.number) == now
+      and @plays.artist_played_at(card.song.artist, station.number) == now
       and every artist: ArtistKey, number: StationNumber {
         (artist == card.song.artist and number == station.number)
-          or @plays.latest_of_artist(artist, number)
-            == (old @plays).latest_of_artist(artist, number)
+          or @plays.artist_played_at(artist, number)
+            == (old @plays).artist_played_at(artist, number)
       }
   }
 
@@ -147,10 +147,10 @@ pub fn State.execute(edit self, command: Command) -> Card? fails Refusal {
   claim if succeeds and command is :take_card(name, category, now) and result is some(card) {
     station = (old @stations)[name]
     not is_resting(old @plays, station, category, card, now)
-      and @plays.songs.latest(card.song, station.number) == now
+      and @plays.songs.played_at(card.song, station.number) == now
       and every song: SongKey, number: StationNumber {
         (song == card.song and number == station.number)
-          or @plays.songs.latest(song, number) == (old @plays).songs.latest(song, number)
+          or @plays.songs.played_at(song, number) == (old @plays).songs.played_at(song, number)
       }
   }
 
@@ -191,7 +191,7 @@ pub fn State.execute(edit self, command: Command) -> Card? fails Refusal {
         identical(after.rests, before.rests)
       } else {
         after.rests.is_empty()
-          and every artist: ArtistKey { @plays.latest_of_artist(artist, after.number) is none }
+          and every artist: ArtistKey { @plays.artist_played_at(artist, after.number) is none }
       }
   }
 
@@ -338,7 +338,7 @@ pub fn State.look_up(self, query: Query) -> Listing {
   claim if query.view is :waits(name, now)
       and @stations.get(name) is some(station)
       and @catalog.rotations.get(query.category) is some(rotation)
-      and memory_to_list(rotation, query.view) <= query.max_memory {
+      and 400 * rotation.size <= query.max_memory {
     result is :lines(lines) and lines.size == rotation.size and every i, card in rotation {
       lines[i] == format_waits(card, waits_of(@plays, station, query.category, card, now))
     }
@@ -377,12 +377,15 @@ data Waits { artist: Wait, song: Wait }
 
 fn waits_of(plays: Plays, station: Station, category: Name, card: Card, now: Minute) -> Waits {
   claim result.artist == minutes_left(
-    plays.latest_of_artist(card.song.artist, station.number),
+    plays.artist_played_at(card.song.artist, station.number),
     station.separation,
     now,
   )
-  claim result.song
-    == minutes_left(plays.songs.latest(card.song, station.number), rest_in(station, category), now)
+  claim result.song == minutes_left(
+    plays.songs.played_at(card.song, station.number),
+    rest_in(station, category),
+    now,
+  )
 
   // Both are 0 for exactly the cards that a take may give.
   claim (result.artist == 0 and result.song == 0) == may_air(plays, station, category, card, now)
@@ -551,24 +554,24 @@ pub State is state_machine.InRows {
     // **New builds.** A saved play counts under this build's key, and a saved card gets its keys.
     claim if row is :untitled_plays(artist, plays) {
       every play in plays {
-        is_as_late(@plays.untitled.latest(key_of(Text(artist)), play.station), play.minute)
+        is_as_late(@plays.untitled.played_at(key_of(Text(artist)), play.station), play.minute)
       }
     }
 
     claim if row is :plays_of_song(song, plays) {
       key = song_of(Text(song.artist), Text(song.title))
       every play in plays {
-        is_as_late(@plays.songs.latest(key, play.station), play.minute)
+        is_as_late(@plays.songs.played_at(key, play.station), play.minute)
       }
     }
 
     claim if row is :play(name, artist, minute) {
-      is_as_late(@plays.untitled.latest(key_of(Text(artist)), @stations[name].number), minute)
+      is_as_late(@plays.untitled.played_at(key_of(Text(artist)), @stations[name].number), minute)
     }
 
     claim if row is :song_play(name, song, minute) {
       key = song_of(Text(song.artist), Text(song.title))
-      is_as_late(@plays.songs.latest(key, @stations[name].number), minute)
+      is_as_late(@plays.songs.played_at(key, @stations[name].number), minute)
     }
 
     claim if row is :command(:set_rest(name, category, rest)) {
