@@ -11,7 +11,7 @@ import ./state { Command, Engine }
 const memory_per_edit = 64 << 10
 
 pub fn edit_if_room(command: Command) {
-  // The edits that are under way fit in one margin, and a shard of plays that doubles in another.
+  // The edits that are under way fit in one margin, and a shard of plays that grows in another.
   margin = (runtime.read(:memory_limit) else 0) / 64
   slots.run_when_free_by_size("edits", memory_per_edit, margin, forever, () => {
     if not config.has_memory_for_growth(2 * margin) { fail Refusal.unavailable }

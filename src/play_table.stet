@@ -2,13 +2,13 @@
 // many stations have played it.
 //
 // The engine undoes a command that takes a large part of the memory limit at once, and then refuses
-// takes until a restart. A Map doubles when it's full, so the keys are spread over many.
+// takes until a restart. So the keys are spread over several maps, which grow in small steps.
 import bytes { Bytes }
 import xxh
 import ./cards { ArtistKey, SongKey }
 import ./station { Minute, StationNumber }
 
-const shard_count = 64
+const shard_count = 8
 
 pub trait Hashed: Key + Copy + Owned { hash(self) -> u64 }
 
@@ -96,7 +96,29 @@ pub fn PlayTable.record<K: Hashed>(edit self, key: K, plays: [Play]) {
   claim has_recorded(old self, self, key, plays)
 
   first = plays.first() else return
-  @shards[shard_of(key)].get_or_insert(key, :one(first.station, first.minute)).record_all(plays)
+  edit shard = @shards[shard_of(key)]
+  if not shard.has(key) { make_room(edit shard) }
+  shard.get_or_insert(key, :one(first.station, first.minute)).record_all(plays)
+}
+
+// Grows a full shard by about an eighth. If it doubled, keys that each have one play could take
+// twice the memory that earlier builds needed for them, and their data wouldn't open.
+fn make_room<K: Hashed>(edit shard: Map<K, Airings>) {
+  claim every key: K { shard.get(key) == (old shard).get(key) }
+
+  var step = 16
+  while step * 16 <= shard.size { step *= 2 }
+  if shard.size % step != 0 { return }
+
+  entries = replace(edit shard, Map()).into_list()
+  spec moved = entries
+  shard.reserve(entries.size + step)
+  for done, (key, airings) in take entries {
+    invariant every entry in moved[..done] { shard.get(entry.0) == entry.1 }
+    invariant every each, value in shard { (old shard).get(each) == value }
+
+    shard.put(key, airings)
+  }
 }
 
 pub fn PlayTable.forget<K: Hashed>(edit self, key: K, station: StationNumber) {

@@ -32,3 +32,15 @@ test "a table gives the latest of each station's plays" (steps: List<(Artist, Fe
     expect (listed.get(artist.key()) else []) == expected
   }
 }
+
+test "a table keeps every play as it grows and shrinks" {
+  var table = PlayTable<ArtistKey>()
+  keys = List.filled_by(3_000, i => ArtistKey("artist{i}"))
+  for i, key in keys { table.record(key, [Play { station: 7, minute: i }]) }
+  for i, key in keys { expect table.latest(key, 7) == i }
+
+  for key in keys[10..] { table.forget(key, 7) }
+  for i, key in keys {
+    expect table.latest(key, 7) == if i < 10 { i } else { none }
+  }
+}
