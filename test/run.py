@@ -69,6 +69,17 @@ def a_line_of_stations_is_served_in_order():
         server.stop()
 
 
+def a_mistyped_category_is_always_refused():
+    with Server("mistyped"):
+        stations = [Client() for _ in range(20)]
+        for i, station in enumerate(stations):
+            station.expect(f"STATION s{i} 60", "OK")
+        for request in ["TAKE nope 0", "TAKE nope 5", "TAKE nope"] * 1_000:
+            for station in stations:
+                station.send(request)
+            assert all(station.receive() == "ERR no_such_category" for station in stations), request
+
+
 def card_id(number):
     return f"{number:064}"
 
@@ -242,6 +253,7 @@ resource.setrlimit(resource.RLIMIT_NOFILE, (min(most_files, 4_096), most_files))
 confirmed_changes_survive_a_kill()
 the_data_is_private_and_a_port_in_use_is_an_error()
 a_line_of_stations_is_served_in_order()
+a_mistyped_category_is_always_refused()
 the_largest_catalog_works()
 a_card_is_edited_in_a_full_category()
 an_edit_follows_every_station_or_is_refused_for_memory()
