@@ -135,6 +135,7 @@ pub fn State.execute(edit self, command: Command) -> Card? fails Refusal {
   claim if succeeds and command is :take_card(name, _, now) and result is some(card) {
     station = (old @stations)[name]
     not played_too_recently(old @plays, station, card, now)
+      and identical(@plays.untitled, old @plays.untitled)
       and @plays.artist_played_at(card.song.artist, station.number) == now
       and every artist: ArtistKey, number: StationNumber {
         (artist == card.song.artist and number == station.number)
@@ -412,6 +413,13 @@ fn State.set_rest(edit self, name: Name, category: Name, rest: Rest) {
 
 // Returns the position of the first card in the category that can air on the station.
 fn State.next_position(self, name: Name, category: Name, now: Minute) -> Size {
+  // With no rest, only the artist counts. It's said here to keep the proof of `execute` short.
+  claim if succeeds and rest_in(@stations[name], category) == 0 {
+    @catalog.rotations[category].find_where(
+      card => not played_too_recently(@plays, @stations[name], card, now)
+    ) == result
+  }
+
   station = @stations.get(name) else fail Refusal.no_station
   rotation = @catalog.rotations.get(category) else fail Refusal.no_such_category
   rest = station.rest_for(category)
