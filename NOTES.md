@@ -1,8 +1,7 @@
 # Notes
 
 ## Open questions about the spec
-- **Which earlier plays follow a card that's edited?** The ticket doesn't say, but the card is still the same recording, so if none did, it could air again at once, against rules 1 and 8. Plays are kept by song and not by card, so those of the song that the card named follow it, even if they were of another card with the same artist and title. That's right if both had the same mistake. If the card was really another song, it and its new artist wait out a play that they never had. Telling the two apart would take a record of each card's plays, and would let a song repeat when only one of two such cards has been corrected.
-- **Should the wrong artist be cleared by an edit?** It isn't, since other cards may still have the same mistake. So after a play of "ABBA | Believe" is corrected to Cher, both ABBA and Cher wait out the separation.
+None.
 
 ## Rules that must always hold
 1. My station is never given an artist that it played less than its separation time ago, under any spelling that README.md's rule counts as that artist. Exactly that many minutes is enough.
@@ -11,7 +10,7 @@
 4. Every card is in exactly one category, once.
 5. If I'm refused, I've taken nothing, and once I've given up or left, I hold nobody up. I've left once the server sees my close, or finds my connection dead.
 6. What the server has confirmed survives a crash, so a restart never lets an artist or a song repeat early.
-7. Spellings that are one artist or one song stay one in later builds, and changing to a new build never lets an artist repeat early. Nor a song, if its play was saved with a title.
+7. Spellings that are one artist or one song stay one in later builds, and changing to a new build never lets an artist repeat early. Nor a song, if its play was saved with a title. README.md gives the two limits on this.
 8. My station is never given a song that it played less than its rest for that category ago, under any card name, from any category, or after a restart. Exactly that many minutes is enough.
 9. `DUE` shows `0 0` for exactly the cards that can air on my station.
 10. A rest never lets an artist repeat early, or lets anyone pass me in line.
@@ -32,7 +31,7 @@
 - The Greek iota subscript (U+0345) counts as the letter ι, and not as an accent. The capital of "ᾳ" is "ΑΙ", so rule 7 keeps those one artist.
 - A station's separation covers all categories and all of its connections, and a new one applies to its earlier plays too.
 - An edit carries over no play of the old artist's other songs. So if "Blondei | Call Me" was played, correcting only "Blondei | Atomic" lets that air, and correcting "Call Me" holds both back.
-- A play that was saved with no title could have been of any of its artist's cards. It counts for the new artist of any of them that's edited, and from then on follows that artist's cards too.
+- Once a play that was saved with no title has followed an edit, it follows the new artist's cards through their edits too.
 - `DUE` is for the minute in which the server reads the rotation, which is after any wait for memory. Its numbers are exact, so one can be a little over the largest rest or separation if the clock was set back.
 - A station arrives when the server gets to its `TAKE`, which is after that connection's earlier requests have been answered.
 - The station at the front is served as soon as the minute comes, or within a second of a new or edited card, a shorter separation or a shorter rest. On an empty category it waits for a card.
@@ -42,7 +41,7 @@
 - Each reply is sent as soon as it's ready, even if more requests have arrived. If a client sends several and disconnects without reading, the later ones may not be carried out.
 - A shutdown sends `ERR unavailable` to every station that's waiting. Places in line don't survive a restart.
 - A `STATION` that gets an `ERR` leaves the connection speaking for the station that it did before, if any.
-- When memory is short, `REMOVE` is the only change that's accepted, so takes, `REST` and `EDIT` get `ERR unavailable` too. `STATION` is a change, so only a connection that already has a station can use `DUE` then.
+- When memory is short, `REMOVE` is the only change that's accepted, so takes and `REST` get `ERR unavailable` too. The slightly earlier limit on `EDIT` applies to every edit, even of a card that was never played. `STATION` is a change, so only a connection that already has a station can use `DUE` then.
 - `LIST` and `DUE` need about 250 bytes for an ordinary card, and up to 1.7 KB for the longest. They work if that fits in three quarters of the memory limit along with the data and the open connections, even when changes are refused. Otherwise they wait up to 30 seconds, and then get `ERR unavailable`.
 - Stations and categories can't be removed.
 - A connection is closed after 24 hours of silence between requests, or if a line takes over 30 seconds to arrive. Waiting for a card doesn't count as silence.
