@@ -172,13 +172,7 @@ fn Airings.record_all(edit self, plays: [Play]) {
     @minute_on(station) == later((old self).minute_on(station), latest_in(plays, station))
   }
 
-  for done, play in plays {
-    invariant every station: StationNumber {
-      @minute_on(station) == later((old self).minute_on(station), latest_in(plays[..done], station))
-    }
-
-    @record(play)
-  }
+  for play in plays { @record(play) }
 }
 
 fn Airings.record(edit self, play: Play) {
