@@ -35,7 +35,7 @@ def the_longest_keys_on_every_station_stop_no_take():
         expect_work_goes_on(client, cards[reply])
 
 
-def edits_are_refused_before_they_can_stop_a_take(editor_count, stations, width):
+def edits_are_refused_before_they_can_stop_a_take(editor_count, stations, width, takes=1):
     with Server(f"filled-{editor_count}-{stations}", STET_MEMORY="32M") as server:
         client = Client()
         play_everywhere(client, 1, stations)
@@ -55,6 +55,7 @@ def edits_are_refused_before_they_can_stop_a_take(editor_count, stations, width)
         [card] = client.listing("LIST h")
         assert card in confirmed
         expect_work_goes_on(client, card)
+        client.expect_all(["TAKE h 0"] * takes, "CARD ")
         server.stop()
 
 
@@ -62,6 +63,6 @@ played_cards_can_be_corrected(2_000, 40)
 played_cards_can_be_corrected(2_048, 40)
 played_cards_can_be_corrected(128, 700)
 the_longest_keys_on_every_station_stop_no_take()
-edits_are_refused_before_they_can_stop_a_take(1, 1_000, 65)
+edits_are_refused_before_they_can_stop_a_take(1, 1_000, 65, takes=40_000)  # Enough for a snapshot.
 edits_are_refused_before_they_can_stop_a_take(40, 1_000, 0)
 edits_are_refused_before_they_can_stop_a_take(40, 1, 20)
