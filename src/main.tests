@@ -1165,3 +1165,92 @@ test "behind a slow save, a take times out punctually, and only if its category 
     expect replies == List.filled(patiences.size, expected)
   })
 }
+
+// Starts a fresh server whose only card is a1, in hits.
+fn with_waterloo(scene: fn()) {
+  with_server(() => {
+    set_up(["CATEGORY hits", "ADD hits a1 ABBA | Waterloo"])
+    scene()
+  })
+}
+
+test "a blank line isn't a command, and nor is one in lower case or with a tab after it" {
+  with_waterloo(() => {
+    for i, line in ["", "list hits", "LIST\thits"] {
+      reply = write_bytes("stranger-{i}", "{line}\n", 2s)
+      expect reply.bytes() == "ERR unknown_command\n" and reply.is_closed()
+    }
+  })
+}
+
+test "an artist or a title can't have a tab, or a mark that changes the direction of text" {
+  with_waterloo(() => {
+    for request in ["ADD hits b1", "EDIT a1"] {
+      for song in ["Blondie | Call\u{202e} Me", "Blon\tdie | Call Me"] {
+        expect send("director", "{request} {song}") == "ERR bad_arguments"
+      }
+    }
+
+    expect send("director", "LIST hits") == "OK 1\na1 ABBA | Waterloo"
+  })
+}
+
+test "where two refusals apply, MOVE names the card, and ADD the category" {
+  with_waterloo(() => {
+    expect send("director", "MOVE z9 jazz") == "ERR no_such_card"
+    expect send("director", "ADD jazz a1 ABBA | SOS") == "ERR no_such_category"
+  })
+}
+
+test "case matters in the name of a station or a category" {
+  with_waterloo(() => {
+    set_up(["STATION wxyz 60"])
+    expect send("director", "TAKE hits 0") == "CARD a1 ABBA | Waterloo"
+    expect send("director", "TAKE hits 0") == "TIMEOUT"
+
+    set_up(["STATION WXYZ 60"])
+    expect send("director", "TAKE Hits 0") == "ERR no_such_category"
+    expect send("director", "TAKE hits 0") == "CARD a1 ABBA | Waterloo"
+  })
+}
+
+test "a play that a mistaken edit carried stays when the edit is undone" {
+  with_waterloo(() => {
+    set_up(["ADD hits q1 Queen | Flash", "STATION wxyz 60", "REST hits 180"])
+    expect_takes("director", "hits", "a1")
+    expect_due("director", "hits", "OK 2, q1 0 0, a1 60 180")
+    set_up(["EDIT q1 ABBA | Waterloo", "EDIT q1 Queen | Flash"])
+    expect_due("director", "hits", "OK 2, q1 60 180, a1 60 180")
+  })
+}
+
+test "after a shutdown each station has its own plays, and a new station has none" {
+  with_waterloo(() => {
+    set_up(["ADD hits b1 Blondie | Call Me"])
+    for station in ["zulu", "alpha", "mike"] { sign_on(station, 60) }
+    expect_takes("zulu", "hits", "a1")
+    expect_takes("mike", "hits", "b1")
+
+    send_sigterm()
+    start([])
+    waits: List<(Text, Text)> = [
+      ("bravo", "OK 2, a1 0 0, b1 0 0"),
+      ("zulu", "OK 2, a1 60 0, b1 0 0"),
+      ("mike", "OK 2, a1 0 0, b1 60 0"),
+      ("alpha", "OK 2, a1 0 0, b1 0 0"),
+    ]
+    for (station, lines) in waits {
+      expect send("again", "STATION {station} 60") == "OK"
+      expect_due("again", "hits", lines)
+    }
+  })
+}
+
+test "a symbol for letters counts as them, and a letter that looks like an apostrophe counts too" {
+  with_waterloo(() => {
+    set_up(["CATEGORY odd", "ADD odd n1 № 1 | One", "ADD odd n2 No. 1 | Two"])
+    set_up(["ADD odd h1 Hawai\u{2bb}i | One", "ADD odd h2 Hawai'i | Two"])
+    sign_on("wxyz", 60)
+    expect_takes("wxyz", "odd", "n1 h1 h2 TIMEOUT")
+  })
+}
