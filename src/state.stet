@@ -1,6 +1,6 @@
 // All that's saved, and the commands that change it. A restart runs the logged commands again, so
 // nothing here may use a port, and a take carries its own time.
-part state/no_repeats
+part state/no_repeats, state/snapshots
 
 import bytes { Bytes }
 import server/state_machine
@@ -441,110 +441,4 @@ fn State.take_card(edit self, name: Name, category: Name, now: Minute) -> Card {
 fn State.edit_card(edit self, card: Card) {
   before = @catalog.replace_card(card)
   @plays.carry(before.song, card.song)
-}
-
-// ## Snapshots
-
-// A snapshot is the commands that would set the state up again, and then the plays. Stations are
-// saved in the order of their numbers, so they get the same ones back.
-pub type SnapshotRow =
-  | command(Command)
-  | plays_of_song(song: SongKey, plays: List<Play>)
-  | untitled_plays(artist: ArtistKey, plays: List<Play>)
-  // Earlier builds saved each station's plays after it, with its artists before its songs.
-  | play(station: Name, artist: ArtistKey, minute: Minute)
-  | song_play(station: Name, song: SongKey, minute: Minute)
-
-pub SnapshotRow is Bytes { is_saved = true }
-
-pub State is state_machine.InRows {
-  Row = SnapshotRow
-
-  fn each_row(self, save: fn(take SnapshotRow)) {
-    for category, rotation in @catalog.rotations {
-      save(:command(:add_category(category)))
-      for card in rotation { save(:command(:add_card(category, card))) }
-    }
-
-    for name, station in @stations {
-      save(:command(:set_station(name, station.separation)))
-      for category, rest in station.rests { save(:command(:set_rest(name, category, rest))) }
-    }
-
-    @plays.untitled.each_key((artist, plays) => save(:untitled_plays(artist, plays)))
-    @plays.songs.each_key((song, plays) => save(:plays_of_song(song, plays)))
-  }
-
-  // The keys are made again, since the build that saved them may have told more spellings apart.
-  fn restore(edit self, row: SnapshotRow) {
-    // **New builds.** A saved play counts under this build's key, and a saved card gets its keys.
-    claim if row is :untitled_plays(artist, plays) {
-      every play in plays {
-        is_as_late(@plays.untitled.played_at(key_of(Text(artist)), play.station), play.minute)
-      }
-    }
-
-    claim if row is :plays_of_song(song, plays) {
-      key = song_of(Text(song.artist), Text(song.title))
-      every play in plays {
-        is_as_late(@plays.songs.played_at(key, play.station), play.minute)
-      }
-    }
-
-    claim if row is :play(name, artist, minute) {
-      is_as_late(@plays.untitled.played_at(key_of(Text(artist)), @stations[name].number), minute)
-    }
-
-    claim if row is :song_play(name, song, minute) {
-      key = song_of(Text(song.artist), Text(song.title))
-      is_as_late(@plays.songs.played_at(key, @stations[name].number), minute)
-    }
-
-    claim if row is :command(:set_rest(name, category, rest)) {
-      rest_in(@stations[name], category) == rest
-    }
-
-    claim if row is :command(:add_card(category, saved)) {
-      @catalog.rotations[category].last() is some(card)
-        and card.id == saved.id
-        and card.artist == saved.artist
-        and card.title == saved.title
-        and card.song == song_of(saved.artist, saved.title)
-    }
-
-    match row {
-      :command(saved) => {
-        command: Command = if saved is :add_card(category, card) {
-          :add_card(category, Card(card.id, card.artist, card.title))
-        } else {
-          saved
-        }
-
-        _ = @execute(command) catch _ { panic("a snapshot's commands succeed") }
-      }
-      :untitled_plays(artist, plays) => {
-        @check_stations(plays)
-        @plays.record_untitled(key_of(Text(artist)), plays)
-      }
-      :plays_of_song(song, plays) => {
-        @check_stations(plays)
-        @plays.record_song(song_of(Text(song.artist), Text(song.title)), plays)
-      }
-      :play(name, artist, minute) => {
-        station = @stations.get(name) else panic("a station's row comes before its plays")
-        @plays.record_untitled(key_of(Text(artist)), [Play { station: station.number, minute }])
-      }
-      :song_play(name, song, minute) => {
-        station = @stations.get(name) else panic("a station's row comes before its plays")
-        key = song_of(Text(song.artist), Text(song.title))
-        @plays.find_title(key, Play { station: station.number, minute })
-      }
-    }
-  }
-}
-
-fn State.check_stations(self, plays: [Play]) {
-  if plays.any(play => play.station >= @stations.size) {
-    panic("a station's row comes before its plays")
-  }
 }
