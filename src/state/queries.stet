@@ -1,0 +1,91 @@
+// What can be asked of the state without changing it.
+part of state
+
+// Asks for a line for each of a category's cards, if sending them takes no more memory than the
+// caller has. The cards aren't copied, since a key can be ten times as long as its artist.
+pub data Query { category: Name, max_memory: Int, view: View = :cards }
+pub type View = cards | waits(station: Name, now: Minute) | existence  // The last has no lines.
+pub type Listing = lines(List<Text>) | too_large(memory: Int) | no_such_category | no_station
+
+// A station whose time has run out asks whether its category exists, and mustn't wait for the disk.
+// No category is ever removed, so at worst it gets TIMEOUT for one that a failure then undoes.
+pub const keys = state_machine.Keys<Query, Card?> { changed_by: no_keys, read_by: key_read_by }
+
+fn no_keys(_answer: Card?) -> List<Text> { [] }
+
+fn key_read_by(query: Query) -> Text? {
+  if query.view is :existence { "existence" } else { none }
+}
+
+// The minutes from now until a gap after a play is over.
+spec fn minutes_left(last_play: Minute?, gap: Int, now: Int) -> Int {
+  if last_play is some(minute) { max(minute + gap - now, 0) } else { 0 }
+}
+
+pub fn State.look_up(self, query: Query) -> Listing {
+  claim never panics
+  claim (result is :no_such_category) == not @catalog.rotations.has(query.category)
+
+  // **Due.** There's a line for each card, in order, with that card's waits.
+  claim if query.view is :waits(name, now)
+      and @stations.get(name) is some(station)
+      and @catalog.rotations.get(query.category) is some(rotation)
+      and 400 * rotation.size <= query.max_memory {
+    result is :lines(lines) and lines.size == rotation.size and every i, card in rotation {
+      lines[i] == format_waits(card, waits_of(@plays, station, query.category, card, now))
+    }
+  }
+
+  rotation = @catalog.rotations.get(query.category) else return :no_such_category
+  memory = memory_to_list(rotation, query.view)
+  if memory > query.max_memory { return :too_large(memory) }
+  match query.view {
+    :existence => :lines([])
+    :cards => :lines(rotation.map(card => format_card(card)))
+    :waits(name, now) => {
+      station = @stations.get(name) else return :no_station
+      :lines(
+        rotation.map(
+          card => format_waits(card, waits_of(@plays, station, query.category, card, now))
+        )
+      )
+    }
+  }
+}
+
+// Enough for the lines, for their copies on the way to the client, and for the lists that hold
+// them.
+fn memory_to_list(rotation: [Card], view: View) -> Int {
+  text_size = match view {
+    :existence => return 0
+    :cards => rotation.sum(card => card.id.size + card.artist.size + card.title.size + 5)
+    :waits(_, _) => rotation.sum(card => card.id.size + 41)  // A wait has up to 19 digits.
+  }
+
+  3 * text_size + 80 * rotation.size
+}
+
+data Waits { artist: Wait, song: Wait }
+
+fn waits_of(plays: Plays, station: Station, category: Name, card: Card, now: Minute) -> Waits {
+  claim result.artist == minutes_left(
+    plays.artist_played_at(card.song.artist, station.number),
+    station.separation,
+    now,
+  )
+  claim result.song == minutes_left(
+    plays.songs.played_at(card.song, station.number),
+    rest_in(station, category),
+    now,
+  )
+
+  // Both are 0 for exactly the cards that a take may give.
+  claim (result.artist == 0 and result.song == 0) == may_air(plays, station, category, card, now)
+
+  Waits {
+    artist: station.artist_wait(plays, card.song.artist, now),
+    song: station.song_wait(plays, card.song, station.rest_for(category), now),
+  }
+}
+
+fn format_waits(card: Card, waits: Waits) -> Text { "{card.id} {waits.artist} {waits.song}" }
