@@ -43,8 +43,9 @@ pub type State {
       is_as_late(@plays.songs.played_at(song, number), (old @plays).songs.played_at(song, number))
     }
   }
-  // A play with no title stays one, so that later edits carry it too.
-  claim every method except [restore] {
+  // A play with no title stays one, so that later edits carry it too. Only an earlier build's
+  // snapshot can show that it had a title after all.
+  claim every method except [restore, restore_old_song_play] {
     every artist: ArtistKey, number: StationNumber {
       is_as_late(
         @plays.untitled.played_at(artist, number),

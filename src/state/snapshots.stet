@@ -7,7 +7,7 @@ pub type SnapshotRow =
   | command(Command)
   | plays_of_song(song: SongKey, plays: List<Play>)
   | untitled_plays(artist: ArtistKey, plays: List<Play>)
-  // Earlier builds saved each station's plays after it, with its artists before its songs.
+  // Only earlier builds wrote these two. See the end of this file.
   | play(station: Name, artist: ArtistKey, minute: Minute)
   | song_play(station: Name, song: SongKey, minute: Minute)
 
@@ -47,15 +47,6 @@ pub State is state_machine.InRows {
       }
     }
 
-    claim if row is :play(name, artist, minute) {
-      is_as_late(@plays.untitled.played_at(key_of(Text(artist)), @stations[name].number), minute)
-    }
-
-    claim if row is :song_play(name, song, minute) {
-      key = song_of(Text(song.artist), Text(song.title))
-      is_as_late(@plays.songs.played_at(key, @stations[name].number), minute)
-    }
-
     claim if row is :command(:set_rest(name, category, rest)) {
       rest_in(@stations[name], category) == rest
     }
@@ -68,39 +59,68 @@ pub State is state_machine.InRows {
         and card.song == song_of(saved.artist, saved.title)
     }
 
-    match row {
-      :command(saved) => {
-        command: Command = if saved is :add_card(category, card) {
-          :add_card(category, Card(card.id, card.artist, card.title))
-        } else {
-          saved
-        }
+    // The same goes for the rows that only earlier builds wrote.
+    claim if row is :play(name, artist, minute) {
+      is_as_late(@plays.untitled.played_at(key_of(Text(artist)), @stations[name].number), minute)
+    }
 
-        _ = @execute(command) catch _ { panic("a snapshot's commands succeed") }
-      }
+    claim if row is :song_play(name, song, minute) {
+      key = song_of(Text(song.artist), Text(song.title))
+      is_as_late(@plays.songs.played_at(key, @stations[name].number), minute)
+    }
+
+    match row {
+      :command(saved) => @restore_command(saved)
       :untitled_plays(artist, plays) => {
         @check_stations(plays)
-        @plays.record_untitled(key_of(Text(artist)), plays)
+        @plays.record_untitled(remake_artist_key(artist), plays)
       }
       :plays_of_song(song, plays) => {
         @check_stations(plays)
-        @plays.record_song(song_of(Text(song.artist), Text(song.title)), plays)
+        @plays.record_song(remake_song_key(song), plays)
       }
-      :play(name, artist, minute) => {
-        station = @stations.get(name) else panic("a station's row comes before its plays")
-        @plays.record_untitled(key_of(Text(artist)), [Play { station: station.number, minute }])
-      }
-      :song_play(name, song, minute) => {
-        station = @stations.get(name) else panic("a station's row comes before its plays")
-        key = song_of(Text(song.artist), Text(song.title))
-        @plays.find_title(key, Play { station: station.number, minute })
-      }
+      :play(name, artist, minute) => @restore_old_artist_play(name, artist, minute)
+      :song_play(name, song, minute) => @restore_old_song_play(name, song, minute)
     }
   }
 }
 
-fn State.check_stations(self, plays: [Play]) {
-  if plays.any(play => play.station >= @stations.size) {
-    panic("a station's row comes before its plays")
+fn State.restore_command(edit self, saved: Command) {
+  command: Command = if saved is :add_card(category, card) {
+    :add_card(category, Card(card.id, card.artist, card.title))
+  } else {
+    saved
   }
+
+  _ = @execute(command) catch _ { panic("a snapshot's commands succeed") }
+}
+
+fn remake_artist_key(saved: ArtistKey) -> ArtistKey { key_of(Text(saved)) }
+
+fn remake_song_key(saved: SongKey) -> SongKey { song_of(Text(saved.artist), Text(saved.title)) }
+
+fn State.check_stations(self, plays: [Play]) {
+  for play in plays { _ = @loaded_station(play.station) }
+}
+
+// Returns the number if a station has it. Otherwise the server mustn't start, since the play would
+// be lost, or would count for the next new station.
+fn State.loaded_station(self, number: StationNumber?) -> StationNumber {
+  if number is some(known) and known < @stations.size { return known }
+  panic("a station's row comes before its plays")
+}
+
+// ## Rows that only earlier builds wrote
+// They saved each station's plays after it, by its name. First came the latest play of each artist,
+// which doesn't say whether it had a title. Builds with rests then saved that of each song.
+
+// The play is taken to have no title, unless one of the artist's songs turns up with its minute.
+fn State.restore_old_artist_play(edit self, name: Name, artist: ArtistKey, minute: Minute) {
+  station = @loaded_station(@stations.get(name)?.number)
+  @plays.record_untitled(remake_artist_key(artist), [Play { station, minute }])
+}
+
+fn State.restore_old_song_play(edit self, name: Name, song: SongKey, minute: Minute) {
+  station = @loaded_station(@stations.get(name)?.number)
+  @plays.find_title(remake_song_key(song), Play { station, minute })
 }
