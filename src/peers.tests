@@ -9,7 +9,7 @@ import server/fakes { FakeSignal }
 import server/state_machine
 import ./lines { Lines, Turns }
 import ./main
-import ./state { Engine, Query }
+import ./state { Engine, ListingQuery }
 
 const port = 8090
 const first_arrival_ms = 1_000  // By then, the categories are filled and the stations signed on.
@@ -114,14 +114,14 @@ fn audit_cards() {
 // Returns none if the run ended meanwhile.
 fn ids_in_all_categories() -> List<Text>? {
   replies = state_machine.call_all(Engine, [
-    :look_up(Query { category: "hits", max_memory: 64 << 10 }),
-    :look_up(Query { category: "gold", max_memory: 64 << 10 }),
+    :look_up(:listing(ListingQuery { category: "hits", max_memory: 64 << 10 })),
+    :look_up(:listing(ListingQuery { category: "gold", max_memory: 64 << 10 })),
   ])
   if tasks.is_canceled() { return none }
 
   var ids = List<Text>()
   for reply in replies {
-    :looked_up(:lines(listed)) = reply else panic("a category couldn't be read")
+    :looked_up(:listing(:lines(listed))) = reply else panic("a category couldn't be read")
     for line in listed { ids.push(line.cut(' ').0) }
   }
 

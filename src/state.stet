@@ -67,7 +67,7 @@ pub type Command =
 pub Command is Bytes { is_saved = true }
 
 // A take answers with its card, and any other command with none.
-pub shared port Engine = state_machine.Machine<State, Command, Query, Card?, Refusal, Listing>
+pub shared port Engine = state_machine.Machine<State, Command, Query, Card?, Refusal, QueryResult>
 
 // The spec's rules, which are kept apart from `Station.can_air` so that each checks the other.
 spec fn played_too_recently(plays: Plays, station: Station, card: Card, now: Int) -> Bool {

@@ -198,8 +198,8 @@ test "the state agrees with a plain list of cards and plays" (
     }
 
     for place in Place.all {
-      query = Query { category: name(place.name), max_memory: 64 << 10 }
-      :lines(lines) = state.look_up(query) else panic("the category can't be listed")
+      query = ListingQuery { category: name(place.name), max_memory: 64 << 10 }
+      :listing(:lines(lines)) = state.look_up(:listing(query)) else panic("it can't be listed")
       expect lines == model.entries
         .filter(entry => entry.place == place)
         .map(entry => "{entry.id.name} {entry.spelling.text} | {entry.title.text}")
@@ -208,8 +208,8 @@ test "the state agrees with a plain list of cards and plays" (
         expected = model.entries
           .filter(entry => entry.place == place)
           .map(entry => model.due_line(caller, entry, now))
-        expect state.look_up(Query { ..query, view: :waits(name(caller.name), now) })
-          == :lines(expected)
+        due = ListingQuery { ..query, view: :waits(name(caller.name), now) }
+        expect state.look_up(:listing(due)) == :listing(:lines(expected))
       }
     }
   }

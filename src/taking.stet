@@ -5,7 +5,7 @@ import server/state_machine
 import ./cards { Card, Name }
 import ./lines { Lines, Turn }
 import ./refusal { Refusal }
-import ./state { Command, Engine, Listing, Query, State }
+import ./state { Command, Engine, Query, QueryResult, State }
 import ./station { minute_of }
 
 // How often the station that has the turn tries again. That covers everything that can end its
@@ -51,10 +51,10 @@ pub fn wait_for_card(
   claim if succeeds and result is none {
     listener.is_draining returned true
       or try_to_take returned none
-      or any state_machine.look_up<State, Command, Query, Card?, Refusal, Listing>(
+      or any state_machine.look_up<State, Command, Query, Card?, Refusal, QueryResult>(
         _, query,
-      ) returned listing {
-        query.category == category and listing is not :no_such_category
+      ) returned answer {
+        query == :has_category(category) and answer == :has_category(true)
       }
   }
 
@@ -62,8 +62,7 @@ pub fn wait_for_card(
   arrival = Clock.monotonic()
   turn = lines.wait_for_turn(edit connection, category, timeout) else {
     // Those ahead may have been in line for a category that doesn't exist.
-    listing = state_machine.look_up(Engine, Query { category, max_memory: 0, view: :existence })
-    if listing is :no_such_category { fail Refusal.no_such_category }
+    if not has_category(category) { fail Refusal.no_such_category }
     return none
   }
 
@@ -77,6 +76,13 @@ pub fn wait_for_card(
   }
 
   none
+}
+
+// This doesn't wait for the disk. See `state.keys`.
+fn has_category(category: Name) -> Bool {
+  answer = state_machine.look_up(Engine, :has_category(category))
+  :has_category(exists) = answer else panic("a query gets its own kind of answer")
+  exists
 }
 
 fn try_to_take(turn: Turn, station: Name) -> Card? {

@@ -8,7 +8,7 @@ import ./cards { Name, format_card }
 import ./editing
 import ./protocol { Request }
 import ./refusal { Refusal }
-import ./state { Command, Engine, Query, State, View }
+import ./state { Command, Engine, ListingQuery, Query, State, View }
 import ./station { minute_of }
 import ./taking
 
@@ -141,8 +141,7 @@ fn respond(edit connection: listener.Connection, edit station: Name?, request: R
 fn list(edit connection: listener.Connection, category: Name, waits_on: Name?) -> Text {
   // Waits are asked for in the minute that the clock last showed.
   claim before state_machine.look_up<State, Command, Query>(_, query) {
-    query.category == category and match query.view {
-      :existence => false
+    query is :listing(asked) and asked.category == category and match asked.view {
       :cards => waits_on is none
       :waits(name, minute) =>
         waits_on == name and last Clock.now returned moment and minute == minute_of(moment)
@@ -153,7 +152,9 @@ fn list(edit connection: listener.Connection, category: Name, waits_on: Name?) -
   loop {
     // The clock is read for each try, since the wait for memory can run into another minute.
     view: View = if waits_on is some(name) { :waits(name, minute_of(Clock.now())) } else { :cards }
-    match state_machine.look_up(Engine, Query { category, max_memory, view }) {
+    answer = state_machine.look_up(Engine, :listing(ListingQuery { category, max_memory, view }))
+    :listing(listing) = answer else panic("a query gets its own kind of answer")
+    match listing {
       :lines(lines) => return format_listing(lines)
       :no_such_category => fail Refusal.no_such_category
       :no_station => fail Refusal.no_station
