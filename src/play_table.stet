@@ -6,7 +6,7 @@
 import bytes { Bytes }
 import xxh
 import ./cards { ArtistKey, SongKey }
-import ./station { Minute, StationNumber }
+import ./minute { Minute }
 
 const shard_count = 8
 
@@ -19,6 +19,9 @@ pub ArtistKey is Hashed {
 pub SongKey is Hashed {
   fn hash(self) -> u64 { xxh.xxh64(Text(@title), @artist.hash()) }
 }
+
+// Stations are numbered from 0, in the order they were first named.
+pub type StationNumber = u16
 
 pub data Play { station: StationNumber, minute: Minute }
 

@@ -1,8 +1,8 @@
 // What every station has played. No play is ever dropped, since a longer separation or rest could
 // make an old one count again.
 import ./cards { ArtistKey, SongKey }
-import ./play_table { Play, PlayTable, has_recorded, later }
-import ./station { Minute, StationNumber }
+import ./minute { Minute }
+import ./play_table { Play, PlayTable, StationNumber, has_recorded, later }
 
 pub type Plays {
   pub readonly songs: PlayTable<SongKey> = PlayTable(),

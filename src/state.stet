@@ -6,10 +6,11 @@ import bytes { Bytes }
 import server/state_machine
 import ./cards { ArtistKey, Card, Name, SongKey, format_card, key_of, song_of }
 import ./catalog { Catalog }
-import ./play_table { Play }
+import ./minute { Minute }
+import ./play_table { Play, StationNumber }
 import ./plays { Plays, has_carried, is_as_late }
 import ./refusal { Refusal }
-import ./station { Minute, Rest, Separation, Station, StationNumber, Wait }
+import ./station { Rest, Separation, Station, Wait }
 
 const max_stations = 1_000
 

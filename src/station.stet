@@ -1,12 +1,8 @@
 // One station's artist separation and rests, and what they hold back.
 import ./cards { ArtistKey, Name, SongKey }
+import ./minute { Minute }
+import ./play_table { StationNumber }
 import ./plays { Plays }
-
-// Whole minutes since the start of 1970, in UTC. The range covers every Moment.
-pub type Minute = Int where -(1 << 40) <= it <= 1 << 40
-
-// Stations are numbered from 0, in the order they were first named.
-pub type StationNumber = u16
 
 // A number of minutes.
 pub type Separation = Int where 0 <= it
@@ -15,12 +11,6 @@ pub type Rest = Int where 0 <= it
 // The minutes until an artist or a song clears. If the clock was set back, an Int may not hold
 // them.
 pub type Wait = i128
-
-pub fn minute_of(moment: Moment) -> Minute {
-  claim result * 60_000_000 <= moment.micros() < (result + 1) * 60_000_000
-
-  moment.micros().floor_div(60_000_000)
-}
 
 pub type Station {
   pub readonly number: StationNumber,  // Its plays are kept under this.

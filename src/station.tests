@@ -30,7 +30,3 @@ test has_rested {
   0, 100, 99                                     => false
   9_223_372_036_854_775_807, -(1 << 40), 1 << 40 => false
 }
-
-expect minute_of(Moment.from_ms(59_999)) == 0
-expect minute_of(Moment.from_ms(60_000)) == 1
-expect minute_of(Moment.from_ms(-1)) == -1

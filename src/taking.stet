@@ -4,9 +4,9 @@ import server/listener
 import server/state_machine
 import ./cards { Card, Name }
 import ./lines { Lines, Turn }
+import ./minute { minute_of }
 import ./refusal { Refusal }
 import ./state { Command, Engine, Query, QueryResult, State }
-import ./station { minute_of }
 
 // How often the station that has the turn tries again. That covers everything that can end its
 // wait: a new minute, a new card, a shorter separation, a clock that was set, or a shutdown.

@@ -6,10 +6,10 @@ import server/listener
 import server/state_machine
 import ./cards { Name, format_card }
 import ./editing
+import ./minute { minute_of }
 import ./protocol { Request }
 import ./refusal { Refusal }
 import ./state { Command, Engine, ListingQuery, Query, State, View }
-import ./station { minute_of }
 import ./taking
 
 const max_line_size = 1_024
