@@ -55,13 +55,14 @@ pub spec fn latest_in(plays: [Play], station: StationNumber) -> Minute? {
 
 fn shard_of<K: Hashed>(key: K) -> Size { Int(key.hash() % shard_count) }
 
-// What `latest` returns. Other modules' proofs use this, and are quicker for not seeing inside it.
+// The minute of the station's latest play of the key. Claims use this, and code uses the next.
+// Other modules' proofs are quicker for not seeing inside it.
 pub spec fn PlayTable.played_at<K: Hashed>(self, key: K, station: StationNumber) -> Minute? {
   opaque
   if @shards[shard_of(key)].get(key) is some(airings) { airings.minute_on(station) } else { none }
 }
 
-pub fn PlayTable.latest<K: Hashed>(self, key: K, station: StationNumber) -> Minute? {
+pub fn PlayTable.find_played_at<K: Hashed>(self, key: K, station: StationNumber) -> Minute? {
   claim result == @played_at(key, station)
   claim never panics
 

@@ -24,7 +24,7 @@ test "a table gives the latest of each station's plays" (steps: List<(Artist, Fe
       station = u16(number)
       latest =
         history.filter(play => play.0 == artist and play.1 == number).map(play => play.2).max()
-      expect table.latest(artist.key(), station) == latest
+      expect table.find_played_at(artist.key(), station) == latest
       if latest is some(minute) { expected.push(Play { station, minute }) }
     }
 
@@ -37,10 +37,10 @@ test "a table keeps every play as it grows and shrinks" {
   var table = PlayTable<ArtistKey>()
   keys = List.filled_by(3_000, i => ArtistKey("artist{i}"))
   for i, key in keys { table.record(key, [Play { station: 7, minute: i }]) }
-  for i, key in keys { expect table.latest(key, 7) == i }
+  for i, key in keys { expect table.find_played_at(key, 7) == i }
 
   for key in keys[10..] { table.forget(key, 7) }
   for i, key in keys {
-    expect table.latest(key, 7) == if i < 10 { i } else { none }
+    expect table.find_played_at(key, 7) == if i < 10 { i } else { none }
   }
 }

@@ -41,7 +41,10 @@ pub type State {
   }
   claim every method {
     every song: SongKey, number: StationNumber {
-      is_as_late(@plays.songs.played_at(song, number), (old @plays).songs.played_at(song, number))
+      is_as_late(
+        @plays.by_song.played_at(song, number),
+        (old @plays).by_song.played_at(song, number),
+      )
     }
   }
   // A play with no title stays one, so that later edits carry it too. Only an earlier build's
@@ -49,8 +52,8 @@ pub type State {
   claim every method except [restore, restore_old_song_play] {
     every artist: ArtistKey, number: StationNumber {
       is_as_late(
-        @plays.untitled.played_at(artist, number),
-        (old @plays).untitled.played_at(artist, number),
+        @plays.untitled_by_artist.played_at(artist, number),
+        (old @plays).untitled_by_artist.played_at(artist, number),
       )
     }
   }
@@ -79,7 +82,7 @@ spec fn played_too_recently(plays: Plays, station: Station, card: Card, now: Int
 spec fn rest_in(station: Station, category: Name) -> Int { station.rests.get(category) else 0 }
 
 spec fn is_resting(plays: Plays, station: Station, category: Name, card: Card, now: Int) -> Bool {
-  plays.songs.played_at(card.song, station.number) is some(minute)
+  plays.by_song.played_at(card.song, station.number) is some(minute)
     and now - minute < rest_in(station, category)
 }
 
@@ -133,7 +136,7 @@ pub fn State.execute(edit self, command: Command) -> Card? fails Refusal {
   claim if succeeds and command is :take_card(name, _, now) and result is some(card) {
     station = (old @stations)[name]
     not played_too_recently(old @plays, station, card, now)
-      and identical(@plays.untitled, old @plays.untitled)
+      and identical(@plays.untitled_by_artist, old @plays.untitled_by_artist)
       and @plays.artist_played_at(card.song.artist, station.number) == now
       and every artist: ArtistKey, number: StationNumber {
         (artist == card.song.artist and number == station.number)
@@ -146,10 +149,10 @@ pub fn State.execute(edit self, command: Command) -> Card? fails Refusal {
   claim if succeeds and command is :take_card(name, category, now) and result is some(card) {
     station = (old @stations)[name]
     not is_resting(old @plays, station, category, card, now)
-      and @plays.songs.played_at(card.song, station.number) == now
+      and @plays.by_song.played_at(card.song, station.number) == now
       and every song: SongKey, number: StationNumber {
         (song == card.song and number == station.number)
-          or @plays.songs.played_at(song, number) == (old @plays).songs.played_at(song, number)
+          or @plays.by_song.played_at(song, number) == (old @plays).by_song.played_at(song, number)
       }
   }
 

@@ -192,7 +192,7 @@ test "the state agrees with a plain list of cards and plays" (
       number = state.stations[name(caller.name)].number
       for artist in Artist.all {
         played = model.plays.filter(play => play.caller == caller and play.artist == artist)
-        expect state.plays.latest_of_artist(key_of(artist.name), number)
+        expect state.plays.find_artist_played_at(key_of(artist.name), number)
           == played.map(play => play.minute).max()
       }
     }

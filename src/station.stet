@@ -34,11 +34,11 @@ pub fn Station.can_air(self, plays: Plays, song: SongKey, rest: Rest, now: Minut
 }
 
 pub fn Station.artist_wait(self, plays: Plays, artist: ArtistKey, now: Minute) -> Wait {
-  time_left(plays.latest_of_artist(artist, @number), @separation, now)
+  time_left(plays.find_artist_played_at(artist, @number), @separation, now)
 }
 
 pub fn Station.song_wait(self, plays: Plays, song: SongKey, rest: Rest, now: Minute) -> Wait {
-  time_left(plays.songs.latest(song, @number), rest, now)
+  time_left(plays.by_song.find_played_at(song, @number), rest, now)
 }
 
 fn time_left(last_play: Minute?, gap: Int, now: Minute) -> Wait {

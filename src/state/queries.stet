@@ -102,7 +102,7 @@ fn waits_of(plays: Plays, station: Station, category: Name, card: Card, now: Min
     now,
   )
   claim result.song == minutes_left(
-    plays.songs.played_at(card.song, station.number),
+    plays.by_song.played_at(card.song, station.number),
     rest_in(station, category),
     now,
   )

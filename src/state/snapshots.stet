@@ -27,8 +27,8 @@ pub State is state_machine.InRows {
       for category, rest in station.rests { save(:command(:set_rest(name, category, rest))) }
     }
 
-    @plays.untitled.each_key((artist, plays) => save(:untitled_plays(artist, plays)))
-    @plays.songs.each_key((song, plays) => save(:plays_of_song(song, plays)))
+    @plays.untitled_by_artist.each_key((artist, plays) => save(:untitled_plays(artist, plays)))
+    @plays.by_song.each_key((song, plays) => save(:plays_of_song(song, plays)))
   }
 
   // The keys are made again, since the build that saved them may have told more spellings apart.
@@ -36,14 +36,17 @@ pub State is state_machine.InRows {
     // **New builds.** A saved play counts under this build's key, and a saved card gets its keys.
     claim if row is :untitled_plays(artist, plays) {
       every play in plays {
-        is_as_late(@plays.untitled.played_at(key_of(Text(artist)), play.station), play.minute)
+        is_as_late(
+          @plays.untitled_by_artist.played_at(key_of(Text(artist)), play.station),
+          play.minute,
+        )
       }
     }
 
     claim if row is :plays_of_song(song, plays) {
       key = song_of(Text(song.artist), Text(song.title))
       every play in plays {
-        is_as_late(@plays.songs.played_at(key, play.station), play.minute)
+        is_as_late(@plays.by_song.played_at(key, play.station), play.minute)
       }
     }
 
@@ -61,12 +64,15 @@ pub State is state_machine.InRows {
 
     // The same goes for the rows that only earlier builds wrote.
     claim if row is :play(name, artist, minute) {
-      is_as_late(@plays.untitled.played_at(key_of(Text(artist)), @stations[name].number), minute)
+      is_as_late(
+        @plays.untitled_by_artist.played_at(key_of(Text(artist)), @stations[name].number),
+        minute,
+      )
     }
 
     claim if row is :song_play(name, song, minute) {
       key = song_of(Text(song.artist), Text(song.title))
-      is_as_late(@plays.songs.played_at(key, @stations[name].number), minute)
+      is_as_late(@plays.by_song.played_at(key, @stations[name].number), minute)
     }
 
     match row {
@@ -122,5 +128,5 @@ fn State.restore_old_artist_play(edit self, name: Name, artist: ArtistKey, minut
 
 fn State.restore_old_song_play(edit self, name: Name, song: SongKey, minute: Minute) {
   station = @loaded_station(@stations.get(name)?.number)
-  @plays.find_title(remake_song_key(song), Play { station, minute })
+  @plays.record_in_place_of_untitled(remake_song_key(song), Play { station, minute })
 }
