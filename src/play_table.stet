@@ -9,6 +9,7 @@ import ./cards { ArtistKey, SongKey }
 import ./minute { Minute }
 
 const shard_count = 8
+const smallest_growth_step = 16  // In keys.
 
 pub trait Hashed: Key + Copy + Owned { hash(self) -> u64 }
 
@@ -105,14 +106,16 @@ pub fn PlayTable.record<K: Hashed>(edit self, key: K, plays: [Play]) {
   shard.get_or_insert(key, :one(first.station, first.minute)).record_all(plays)
 }
 
-// Grows a full shard by about an eighth. If it doubled, keys that each have one play could take
-// twice the memory that earlier builds needed for them, and their data wouldn't open.
+// Makes room for one more key. A Map would double, so keys that each have one play could take twice
+// the memory that earlier builds needed for them, and their data wouldn't open. So a full shard's
+// entries are moved to a new Map that's just one step larger.
 fn make_room<K: Hashed>(edit shard: Map<K, Airings>) {
   claim every key: K { shard.get(key) == (old shard).get(key) }
 
-  var step = 16
-  while step * 16 <= shard.size { step *= 2 }
-  if shard.size % step != 0 { return }
+  // A Map doesn't say how much room it has, but a shard only ever grows to a multiple of its step.
+  step = growth_step(shard.size)
+  has_room = shard.size % step != 0
+  if has_room { return }
 
   entries = replace(edit shard, Map()).into_list()
   spec moved = entries
@@ -123,6 +126,15 @@ fn make_room<K: Hashed>(edit shard: Map<K, Airings>) {
 
     shard.put(key, airings)
   }
+}
+
+// How many keys a full shard grows by. It's the largest power of two that's at most an eighth of
+// its size, so a shard has room for 16, 32, 48 … 256 keys, then for 288, 320 … 512, then 576, and
+// so on.
+fn growth_step(size: Size) -> Size {
+  var step = smallest_growth_step
+  while 2 * step <= size / 8 { step *= 2 }
+  step
 }
 
 pub fn PlayTable.forget<K: Hashed>(edit self, key: K, station: StationNumber) {
@@ -145,6 +157,13 @@ fn PlayTable.remove<K: Hashed>(edit self, key: K) {
 
   edit shard = @shards[shard_of(key)]
   shard.swap_remove(key)
+  give_back_room(edit shard)
+}
+
+// A Map keeps its room as it empties, and loading an earlier build's data can fill a table of plays
+// with no title and then empty it. Shrinking takes a pass over the shard, so it's only done as the
+// size comes down to each power of two, and to 0.
+fn give_back_room<K: Hashed>(edit shard: Map<K, Airings>) {
   if shard.is_empty() or shard.size.is_power_of_two() { shard.shrink_to_fit() }
 }
 

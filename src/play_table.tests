@@ -44,3 +44,12 @@ test "a table keeps every play as it grows and shrinks" {
     expect table.find_played_at(key, 7) == if i < 10 { i } else { none }
   }
 }
+
+test growth_step {
+  0     => 16
+  255   => 16
+  256   => 32
+  511   => 32
+  512   => 64
+  8_192 => 1_024
+}
