@@ -8,4 +8,6 @@ pub type Refusal =
   | card_exists
   | nothing_can_air  // No client gets this, since its station goes on waiting.
   | full             // One of the server's quotas has been reached.
-  | unavailable      // An edit would take memory that takes need.
+  | unavailable      // The server is stopping, or its disk or memory is full or failing.
+
+pub fn Refusal.reply(self) -> Text { "ERR {@name}" }

@@ -8,8 +8,9 @@ import ./minute { minute_of }
 import ./refusal { Refusal }
 import ./state { Command, Engine, Query, QueryResult, State }
 
-// How often the station that has the turn tries again. That covers everything that can end its
-// wait: a new minute, a new card, a shorter separation, a clock that was set, or a shutdown.
+// How often the station that has the turn tries again. Nothing has to wake it, since a try
+// notices any change, such as a new minute, a card that's added, moved or edited, a shorter
+// separation or rest, a clock that was set, or a shutdown.
 const retry_interval = 1s
 
 const never_woken = tasks.Notify.new()

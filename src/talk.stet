@@ -38,11 +38,13 @@ pub fn handle_connection(edit connection: listener.Connection) fails listener.En
     reply = respond(edit connection, edit station, protocol.parse(line)) catch e {
       match e {
         // The client may be speaking another protocol, so its later lines mustn't run as commands.
-        Refusal(:unknown_command) => return connection.send("ERR unknown_command\n")
-        Refusal(reason) => "ERR {reason.name}"
+        Refusal(:unknown_command) => return connection.send("{Refusal.unknown_command.reply()}\n")
+        Refusal(reason) => reason.reply()
         error.Error(failure) => {
           Log.line("a request failed: {failure}")
-          if failure.had_no_effect() { "ERR unavailable" } else { "ERR unconfirmed" }
+
+          // `unconfirmed` isn't a Refusal, since something may have changed.
+          if failure.had_no_effect() { Refusal.unavailable.reply() } else { "ERR unconfirmed" }
         }
         listener.EndReason(reason) => fail reason
       }
@@ -93,12 +95,11 @@ fn respond(edit connection: listener.Connection, edit station: Name?, request: R
   }
 
   claim every taking.wait_for_card returned taken {
-    succeeds
-      and if taken is some(card) {
-        result == "CARD {format_card(card)}"
-      } else {
-        result is "TIMEOUT" | "ERR unavailable"
-      }
+    if taken is some(card) {
+      succeeds and result == "CARD {format_card(card)}"
+    } else {
+      (succeeds and result == "TIMEOUT") or fails Refusal(:unavailable)
+    }
   }
 
   match request {
@@ -110,7 +111,8 @@ fn respond(edit connection: listener.Connection, edit station: Name?, request: R
     :take_card(category, timeout) => {
       name = station else fail Refusal.no_station
       card = taking.wait_for_card(edit connection, name, category, timeout) else {
-        return if listener.is_draining() { "ERR unavailable" } else { "TIMEOUT" }
+        if listener.is_draining() { fail Refusal.unavailable }
+        return "TIMEOUT"
       }
 
       "CARD {format_card(card)}"
@@ -161,7 +163,7 @@ fn list(edit connection: listener.Connection, category: Name, waits_on: Name?) -
       :too_large(memory) => {
         // The margin is for cards that are added before the next try.
         max_memory = memory + memory / 8
-        connection.reserve_memory(max_memory) catch :full { return "ERR unavailable" }
+        connection.reserve_memory(max_memory) catch :full { fail Refusal.unavailable }
       }
     }
   }
