@@ -5,15 +5,17 @@ import ./refusal { Refusal }
 import ./state { Command }
 import ./station { Rest, Separation }
 
-// A change that's simply passed on to the engine. A take has to wait in line first, and a rest is
-// for the connection's station.
-type Edit = Command where it is not :take_card(_, _, _) | :set_rest(_, _, _)
+// A change that's simply passed on to the engine. The other commands involve the connection's
+// station, or have to check for memory first, so each has a case of its own in Request.
+type PlainChange = Command
+  where it is :add_category(_) | :add_card(_, _) | :move_card(_, _) | :remove_card(_)
 
 pub type Request =
   | station(name: Name, separation: Separation)
   | take_card(category: Name, timeout: Duration)
   | rest(category: Name, minutes: Rest)
-  | change(Edit)
+  | edit_card(Card)
+  | change(PlainChange)
   | list(category: Name)
   | due(category: Name)
 
@@ -46,7 +48,7 @@ pub fn parse(line: [u8]) -> Request {
     }
     "EDIT" => {
       if line.utf8() is none { fail Refusal.bad_arguments }
-      :change(:edit_card(parse_card(rest)))
+      :edit_card(parse_card(rest))
     }
     "MOVE" => {
       (id, category) = first_word(rest)

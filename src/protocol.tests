@@ -28,7 +28,7 @@ test "names and numbers are read exactly as they were sent" (a: Name, b: Name, c
   expect parse("REST {a} {count}") == :rest(a, count)
   expect parse("CATEGORY {a}") == :change(:add_category(a))
   expect parse("ADD {a} {b} ABBA | SOS") == :change(:add_card(a, Card(b, "ABBA", "SOS")))
-  expect parse("EDIT {a} ABBA | SOS") == :change(:edit_card(Card(a, "ABBA", "SOS")))
+  expect parse("EDIT {a} ABBA | SOS") == :edit_card(Card(a, "ABBA", "SOS"))
   expect parse("MOVE {a} {b}") == :change(:move_card(a, b))
   expect parse("REMOVE {a}") == :change(:remove_card(a))
   expect parse("LIST {a}") == :list(a)
@@ -74,7 +74,7 @@ test "a name has up to 64 bytes, and a label up to 200, in UTF-8" {
 fn parsed_card(line: [u8]) -> Card? {
   request = parse(line) catch :bad_arguments { return none }
   match request {
-    :change(:add_card(_, card)) | :change(:edit_card(card)) => card
+    :change(:add_card(_, card)) | :edit_card(card) => card
     else => panic("it has no card")
   }
 }

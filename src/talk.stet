@@ -71,6 +71,7 @@ fn respond(edit connection: listener.Connection, edit station: Name?, request: R
       :take_card(_, _) => command is :take_card(name, _, _) and old station == name
       :rest(category, minutes) =>
         old station is some(name) and command == :set_rest(name, category, minutes)
+      :edit_card(card) => command == :edit_card(card)
       :change(asked) => command == asked
       :list(_) | :due(_) => false
     }
@@ -90,7 +91,7 @@ fn respond(edit connection: listener.Connection, edit station: Name?, request: R
   }
 
   // A change is confirmed only once the engine has saved it, and a card that's taken is reported.
-  claim if request is :station(_, _) | :rest(_, _) | :change(_) {
+  claim if request is :station(_, _) | :rest(_, _) | :edit_card(_) | :change(_) {
     succeeds == (state_machine.execute returned _) and (fails or result == "OK")
   }
 
@@ -122,8 +123,8 @@ fn respond(edit connection: listener.Connection, edit station: Name?, request: R
       _ = state_machine.execute(Engine, :set_rest(name, category, minutes))
       "OK"
     }
-    :change(command) if command is :edit_card(_) => {
-      editing.edit_if_room(command)
+    :edit_card(card) => {
+      editing.edit_if_room(card)
       "OK"
     }
     :change(command) => {
