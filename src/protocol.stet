@@ -20,14 +20,22 @@ pub type Request =
   | due(category: Name)
 
 pub fn parse(line: [u8]) -> Request {
-  (verb, rest) = first_word(line.utf8_lossy())
+  (verb, arguments) = first_word(line.utf8_lossy())
+  request = parse_request(verb, arguments)
+
+  // This comes last, so that a line that isn't a command is told so, whatever its bytes are.
+  if line.utf8() is none { fail Refusal.bad_arguments }
+  request
+}
+
+fn parse_request(verb: Str, arguments: Str) -> Request {
   match verb {
     "STATION" => {
-      (name, separation) = first_word(rest)
+      (name, separation) = first_word(arguments)
       :station(parse_name(name), parse_count(separation))
     }
     "TAKE" => {
-      (category, seconds) = first_word(rest)
+      (category, seconds) = first_word(arguments)
       timeout = if seconds.is_empty() {
         forever
       } else {
@@ -37,26 +45,22 @@ pub fn parse(line: [u8]) -> Request {
       :take_card(parse_name(category), timeout)
     }
     "REST" => {
-      (category, minutes) = first_word(rest)
+      (category, minutes) = first_word(arguments)
       :rest(parse_name(category), parse_count(minutes))
     }
-    "CATEGORY" => :change(:add_category(parse_name(rest)))
+    "CATEGORY" => :change(:add_category(parse_name(arguments)))
     "ADD" => {
-      (category, card) = first_word(rest)
-      if line.utf8() is none { fail Refusal.bad_arguments }
+      (category, card) = first_word(arguments)
       :change(:add_card(parse_name(category), parse_card(card)))
     }
-    "EDIT" => {
-      if line.utf8() is none { fail Refusal.bad_arguments }
-      :edit_card(parse_card(rest))
-    }
+    "EDIT" => :edit_card(parse_card(arguments))
     "MOVE" => {
-      (id, category) = first_word(rest)
+      (id, category) = first_word(arguments)
       :change(:move_card(parse_name(id), parse_name(category)))
     }
-    "REMOVE" => :change(:remove_card(parse_name(rest)))
-    "LIST" => :list(parse_name(rest))
-    "DUE" => :due(parse_name(rest))
+    "REMOVE" => :change(:remove_card(parse_name(arguments)))
+    "LIST" => :list(parse_name(arguments))
+    "DUE" => :due(parse_name(arguments))
     else => fail Refusal.unknown_command
   }
 }
@@ -70,8 +74,8 @@ fn parse_card(text: Str) -> Card {
 
 // Returns the first word and what follows it, with no spaces around either.
 fn first_word(text: Str) -> (Str, Str) {
-  (word, rest) = text.trim().cut(' ')
-  (word, (rest else "").trim())
+  (word, remainder) = text.trim().cut(' ')
+  (word, (remainder else "").trim())
 }
 
 fn parse_count(text: Str) -> Int { text.parse_digits(10) else fail Refusal.bad_arguments }

@@ -71,6 +71,12 @@ test "a name has up to 64 bytes, and a label up to 200, in UTF-8" {
   expect parse(concat(["ADD hits b1 Bj", [0xf6], "rk | Hunter"])) fails :bad_arguments
 }
 
+test "a line that isn't UTF-8 has bad arguments only if it begins with a command" {
+  expect parse(concat(["LIST hits", [0xf6]])) fails :bad_arguments
+  expect parse(concat(["HELLO hits", [0xf6]])) fails :unknown_command
+  expect parse(concat(["LIST", [0xf6], " hits"])) fails :unknown_command
+}
+
 fn parsed_card(line: [u8]) -> Card? {
   request = parse(line) catch :bad_arguments { return none }
   match request {
@@ -94,12 +100,12 @@ test "EDIT has ADD's limits" {
   expect is_read_as_in_add(concat(["b1 Bj", [0xf6], "rk | Hunter"]))
 }
 
-test "any line is parsed or refused" (verb_number: u8, rest: List<u8>) {
+test "any line is parsed or refused" (verb_number: u8, arguments: List<u8>) {
   verbs = [
     "STATION wxyz", "TAKE hits", "CATEGORY", "ADD hits", "MOVE a1", "REMOVE", "LIST", "REST hits",
     "DUE", "EDIT a1",
   ]
-  _ = parse(concat([verbs[verb_number % verbs.size], " ", rest])) catch reason {
+  _ = parse(concat([verbs[verb_number % verbs.size], " ", arguments])) catch reason {
     expect reason == :bad_arguments
     return
   }
