@@ -80,6 +80,8 @@ fn State.list(self, query: ListingQuery) -> Listing {
 // Enough for the lines, for their copies on the way to the client, and for the lists that hold
 // them.
 fn memory_to_list(rotation: [Card], view: View) -> Int {
+  claim if view is :waits(_, _) { result <= 400 * rotation.size }
+
   text_size = match view {
     :cards => rotation.sum(card => card.id.size + card.artist.size + card.title.size + 5)
     :waits(_, _) => rotation.sum(card => card.id.size + 41)  // A wait has up to 19 digits.

@@ -106,12 +106,20 @@ fn remake_artist_key(saved: ArtistKey) -> ArtistKey { key_of(Text(saved)) }
 fn remake_song_key(saved: SongKey) -> SongKey { song_of(Text(saved.artist), Text(saved.title)) }
 
 fn State.check_stations(self, plays: [Play]) {
-  for play in plays { _ = @loaded_station(play.station) }
+  claim every play in plays { play.station < @stations.size }
+
+  for done, play in plays {
+    invariant every checked in plays[..done] { checked.station < @stations.size }
+
+    _ = @loaded_station(play.station)
+  }
 }
 
 // Returns the number if a station has it. Otherwise the server mustn't start, since the play would
 // be lost, or would count for the next new station.
 fn State.loaded_station(self, number: StationNumber?) -> StationNumber {
+  claim number == result and result < @stations.size
+
   if number is some(known) and known < @stations.size { return known }
   panic("a station's row comes before its plays")
 }
