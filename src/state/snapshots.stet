@@ -108,11 +108,7 @@ fn remake_song_key(saved: SongKey) -> SongKey { song_of(Text(saved.artist), Text
 fn State.check_stations(self, plays: [Play]) {
   claim every play in plays { play.station < @stations.size }
 
-  for done, play in plays {
-    invariant every checked in plays[..done] { checked.station < @stations.size }
-
-    _ = @loaded_station(play.station)
-  }
+  for play in plays { _ = @loaded_station(play.station) }
 }
 
 // Returns the number if a station has it. Otherwise the server mustn't start, since the play would
