@@ -8,18 +8,63 @@ import server/scenarios {
 
 with scenarios
 
+// ## The server and its clock
+
 fn with_server(scene: fn()) {
   scenarios.run(main, settings: ["--listen", "127.0.0.1:8090"], scene)
 }
 
-// Sends a request on the named connection, which stays open. Returns the reply, which is empty if
-// none arrives within two seconds.
-fn send(connection: Str, request: Str) -> Text {
-  write_bytes(connection, "{request}\n", 2s).bytes().utf8_lossy().trim_end()
+// Starts a fresh server whose only card is a1, in hits.
+fn with_waterloo(scene: fn()) {
+  with_server(() => {
+    set_up(["CATEGORY hits", "ADD hits a1 ABBA | Waterloo"])
+    scene()
+  })
 }
+
+// Sets the clock to the start of that minute of the day.
+fn set_clock(hour: Int, minute: Int) {
+  move_clock(1h * hour + 1m * minute - Duration.from_ms(checkpoint().at % 24h.ms()))
+}
+
+// ## Connections
+
+// Sends a request on the named connection, which stays open. Returns the reply, which is empty if
+// none arrives in time.
+fn send(connection: Str, request: Str, timeout: Duration = 2s) -> Text {
+  exchange(connection, "{request}\n", timeout)
+}
+
+// Returns what has arrived on the connection, or arrives in time.
+fn receive(connection: Str, timeout: Duration = 2s) -> Text { exchange(connection, "", timeout) }
+
+// Every reply has to end with a newline, which is left off.
+fn exchange(connection: Str, text: Str, timeout: Duration) -> Text {
+  reply = write_bytes(connection, text, timeout).bytes().utf8_lossy()
+  if reply.is_empty() { return "" }
+  reply.strip_suffix("\n") else panic("a reply has no newline: {reply}")
+}
+
+// Whether the server has closed the connection, or does within a second.
+fn is_closed(connection: Str) -> Bool { write_bytes(connection, "", 1s).is_closed() }
+
+// ## Requests
 
 fn set_up(requests: [Str]) {
   for request in requests { expect send("director", request) == "OK" }
+}
+
+// Opens a connection that's named after its station.
+fn sign_on(station: Str, separation: Int) {
+  expect send(station, "STATION {station} {separation}") == "OK"
+}
+
+// Leaves wxyz unable to air the only card in hits for two minutes. kabc can air it at any time.
+fn block_wxyz() {
+  set_up(["CATEGORY hits", "ADD hits a1 ABBA | Waterloo"])
+  sign_on("wxyz", 2)
+  sign_on("kabc", 0)
+  expect send("wxyz", "TAKE hits") == "CARD a1 ABBA | Waterloo"
 }
 
 // Returns the ids of a category's cards, in order.
@@ -28,6 +73,21 @@ fn rotation(category: Str) -> Text {
   expect lines[0] == "OK {lines.size - 1}"
   lines[1..].map(line => copy line.cut(' ').0).join(" ")
 }
+
+// Sends a take of 0 seconds for each word, and expects that card or TIMEOUT.
+fn expect_takes(connection: Str, category: Str, expected: Str) {
+  for word in expected.words() {
+    reply = send(connection, "TAKE {category} 0")
+    expect if word == "TIMEOUT" { reply == word } else { reply.starts_with("CARD {word} ") }
+  }
+}
+
+// Expects DUE to give these lines, which have commas between them here.
+fn expect_due(connection: Str, category: Str, lines: Str) {
+  expect send(connection, "DUE {category}") == lines.replace(", ", "\n")
+}
+
+// ## Tests
 
 test "a category lists its cards in the order they were added, even after a power failure" {
   with_server(() => {
@@ -67,9 +127,6 @@ test "a line may have 1,024 bytes, with either line ending" {
   })
 }
 
-// Whether the server has closed the connection, or does within a second.
-fn is_closed(connection: Str) -> Bool { write_bytes(connection, "", 1s).is_closed() }
-
 test "a connection is closed after 24 hours of silence, and no sooner" {
   with_server(() => {
     set_up(["CATEGORY hits"])
@@ -96,11 +153,6 @@ test "a line has 30 seconds to arrive, and half of one is never run" {
     wait(1s)
     expect rotation("hits") == "a1"
   })
-}
-
-// Opens a connection that's named after its station.
-fn sign_on(station: Str, separation: Int) {
-  expect send(station, "STATION {station} {separation}") == "OK"
 }
 
 test "a take gives the first card that can air, and sends it to the back" {
@@ -273,7 +325,7 @@ test "a STATION that's refused doesn't change whom the connection speaks for" {
 
     set_disk_fault(:full)
     for connection in ["wxyz", "stranger"] {
-      expect write_bytes(connection, "STATION kabc 0\n", 1m).bytes() == "ERR unavailable\n"
+      expect send(connection, "STATION kabc 0", 1m) == "ERR unavailable"
     }
 
     set_disk_fault(:ok)
@@ -286,25 +338,11 @@ test "a STATION that's refused doesn't change whom the connection speaks for" {
   })
 }
 
-// Returns what has arrived on the connection, or arrives within two seconds.
-fn receive(connection: Str) -> Text {
-  write_bytes(connection, "", 2s).bytes().utf8_lossy().trim_end()
-}
-
-// Leaves wxyz unable to air the only card in hits for two minutes. kabc can air it at any time.
-fn block_wxyz() {
-  set_up(["CATEGORY hits", "ADD hits a1 ABBA | Waterloo"])
-  sign_on("wxyz", 2)
-  sign_on("kabc", 0)
-  expect send("wxyz", "TAKE hits") == "CARD a1 ABBA | Waterloo"
-}
-
 test "a station waits until the minute when its separation is over" {
   with_server(() => {
     block_wxyz()
     clears_at = (checkpoint().at / 60_000 + 2) * 60_000
-    reply = write_bytes("wxyz", "TAKE hits\n", 5m)
-    expect reply.bytes() == "CARD a1 ABBA | Waterloo\n"
+    expect send("wxyz", "TAKE hits", 5m) == "CARD a1 ABBA | Waterloo"
 
     // write_bytes returns 100 ms after the reply.
     expect clears_at + 100 <= checkpoint().at <= clears_at + 200
@@ -332,7 +370,7 @@ test "the station at the front gets a new card within a second, whenever it's ad
     block_wxyz()
     expect send("wxyz", "TAKE hits") == ""
     wait(delay)
-    expect write_bytes("director", "ADD hits b1 Blondie | Call Me\n", 2s).bytes() == "OK\n"
+    expect send("director", "ADD hits b1 Blondie | Call Me") == "OK"
     added_at = checkpoint().at - 100  // write_bytes returns 100 ms after the reply.
     expect receive("wxyz") == "CARD b1 Blondie | Call Me"
     expect checkpoint().at - 100 <= added_at + 1_000
@@ -470,10 +508,10 @@ test "stations that arrive during a slow save are served in the order they arriv
     set_disk_fault(:slow(2s))
     replies = simulate(only: [], () => tasks.map_index(4, i => {
       wait(300ms * i)
-      write_bytes("station-{i}", "TAKE hits\n", 1m).bytes().utf8_lossy()
+      send("station-{i}", "TAKE hits", 1m)
     }))
 
-    expect replies == List.filled_by(4, i => "CARD c{i} Artist {i} | Song\n")
+    expect replies == List.filled_by(4, i => "CARD c{i} Artist {i} | Song")
   })
 }
 
@@ -481,8 +519,8 @@ test "a station's card doesn't wait for the requests that it sent after the TAKE
   with_server(() => {
     block_wxyz()
     set_disk_fault(:slow(2s))
-    reply = write_bytes("kabc", "TAKE hits 3\n" + "MOVE a1 hits\n".repeat(10), 3s)
-    expect reply.bytes() == "CARD a1 ABBA | Waterloo\n"
+    requests = "TAKE hits 3" + "\nMOVE a1 hits".repeat(10)
+    expect send("kabc", requests, 3s) == "CARD a1 ABBA | Waterloo"
   })
 }
 
@@ -492,9 +530,7 @@ test "a take that can't be saved changes nothing, and holds nobody up" {
     sign_on("wxyz", 60)
     sign_on("kabc", 60)
     set_disk_fault(:full)
-    for station in ["wxyz", "kabc"] {
-      expect write_bytes(station, "TAKE hits\n", 1m).bytes() == "ERR unavailable\n"
-    }
+    for station in ["wxyz", "kabc"] { expect send(station, "TAKE hits", 1m) == "ERR unavailable" }
 
     set_disk_fault(:ok)
     wait(1m)
@@ -514,7 +550,7 @@ test "a waiting station's tries aren't saved, so a full disk doesn't cost it its
     set_disk_fault(:full, optional: true)
     wait(30s)
     set_disk_fault(:ok)
-    expect write_bytes("wxyz", "", 2m).bytes() == "CARD a1 ABBA | Waterloo\n"
+    expect receive("wxyz", 2m) == "CARD a1 ABBA | Waterloo"
   })
 }
 
@@ -613,29 +649,11 @@ test "a take whose sync fails gives no card, and is reported as unconfirmed" {
     set_up(["CATEGORY hits", "ADD hits a1 ABBA | Waterloo"])
     sign_on("wxyz", 60)
     set_disk_fault(:error)
-    expect write_bytes("wxyz", "TAKE hits\n", 5m).bytes() == "ERR unconfirmed\n"
+    expect send("wxyz", "TAKE hits", 5m) == "ERR unconfirmed"
   })
 }
 
 // ## Rests
-
-// Sends a take of 0 seconds for each word, and expects that card or TIMEOUT.
-fn expect_takes(connection: Str, category: Str, expected: Str) {
-  for word in expected.words() {
-    reply = send(connection, "TAKE {category} 0")
-    expect if word == "TIMEOUT" { reply == word } else { reply.starts_with("CARD {word} ") }
-  }
-}
-
-// Sets the clock to the start of that minute of the day.
-fn set_clock(hour: Int, minute: Int) {
-  move_clock(1h * hour + 1m * minute - Duration.from_ms(checkpoint().at % 24h.ms()))
-}
-
-// Expects DUE to give these lines, which have commas between them here.
-fn expect_due(connection: Str, category: Str, lines: Str) {
-  expect send(connection, "DUE {category}") == lines.replace(", ", "\n")
-}
 
 test "a song waits out its rest, which is its station's own, and DUE counts the minutes" {
   with_server(() => {
@@ -652,7 +670,7 @@ test "a song waits out its rest, which is its station's own, and DUE counts the 
     noon = checkpoint().at + 60_000
     expect_due("wxyz", "hits", "OK 3, a1 0 1, b1 0 1, a2 0 61")
     expect_takes("wxyz", "hits", "TIMEOUT")
-    expect write_bytes("wxyz", "TAKE hits\n", 5m).bytes() == "CARD a1 ABBA | Waterloo\n"
+    expect send("wxyz", "TAKE hits", 5m) == "CARD a1 ABBA | Waterloo"
     expect noon + 100 <= checkpoint().at <= noon + 200  // write_bytes returns 100 ms after it.
 
     sign_on("kabc", 0)
@@ -690,7 +708,7 @@ test "nobody passes a station that waits for a song, and a shorter rest serves i
     for station in ["wxyz", "kabc"] { expect send(station, "TAKE hits") == "" }
 
     set_up(["STATION wxyz 0"])
-    expect write_bytes("director", "DUE hits\n", 50ms).bytes() == "OK 1\na1 0 180\n"
+    expect send("director", "DUE hits", 50ms) == "OK 1\na1 0 180"
     for station in ["wxyz", "kabc"] { expect receive(station) == "" }
     wait(delay)
     set_up(["REST hits 0"])
@@ -821,7 +839,7 @@ test "a REST that can't be saved changes nothing" {
     set_up(["CATEGORY hits", "ADD hits a1 ABBA | Waterloo"])
     sign_on("wxyz", 0)
     set_disk_fault(:full)
-    expect write_bytes("wxyz", "REST hits 180\n", 1m).bytes() == "ERR unavailable\n"
+    expect send("wxyz", "REST hits 180", 1m) == "ERR unavailable"
 
     set_disk_fault(:ok)
     wait(1m)
@@ -928,7 +946,7 @@ test "an EDIT that can't be saved changes nothing" {
   with_server(() => {
     set_up(["CATEGORY hits", "ADD hits b1 Blondei | Cal Me"])
     set_disk_fault(:full)
-    expect write_bytes("director", "EDIT b1 Blondie | Call Me\n", 1m).bytes() == "ERR unavailable\n"
+    expect send("director", "EDIT b1 Blondie | Call Me", 1m) == "ERR unavailable"
 
     set_disk_fault(:ok)
     wait(1m)
@@ -1025,7 +1043,7 @@ test "a card that's edited while a station takes it twice at once is given once,
     for i in 0..2 { expect send("studio-{i}", "STATION wxyz 60") == "OK" }
     replies = simulate(only: [], () => tasks.map_index(3, i => {
       if i == 2 { return send("director", "EDIT b1 Blondie | Call Me") }
-      write_bytes("studio-{i}", "TAKE hits 3\n", 5s).bytes().utf8_lossy().trim_end()
+      send("studio-{i}", "TAKE hits 3", 5s)
     }))
 
     expect replies.sorted() == ["CARD b1 Blondei | Cal Me", "OK", "TIMEOUT"]
@@ -1156,21 +1174,11 @@ test "behind a slow save, a take times out punctually, and only if its category 
     expect send("s{patiences.size}", "TAKE hits") == ""  // It has the turn, and waits for the save.
 
     replies = tasks.map_index(patiences.size, i => {
-      write_bytes("s{i}", "TAKE hits {patiences[i]}\n", 1s * patiences[i] + 200ms)
-        .bytes()
-        .utf8_lossy()
+      send("s{i}", "TAKE hits {patiences[i]}", 1s * patiences[i] + 200ms)
     })
 
-    expected: Text = if category_exists { "TIMEOUT\n" } else { "ERR no_such_category\n" }
+    expected: Text = if category_exists { "TIMEOUT" } else { "ERR no_such_category" }
     expect replies == List.filled(patiences.size, expected)
-  })
-}
-
-// Starts a fresh server whose only card is a1, in hits.
-fn with_waterloo(scene: fn()) {
-  with_server(() => {
-    set_up(["CATEGORY hits", "ADD hits a1 ABBA | Waterloo"])
-    scene()
   })
 }
 
