@@ -27,6 +27,18 @@ fn set_clock(hour: Int, minute: Int) {
   move_clock(1h * hour + 1m * minute - Duration.from_ms(checkpoint().at % 24h.ms()))
 }
 
+// Restarts the server after a kill, and then after a shutdown. Each time, `check` gets the name of
+// a new connection.
+fn after_each_kind_of_restart(check: fn(Str)) {
+  kill()
+  start([])
+  check("killed")
+
+  send_sigterm()
+  start([])
+  check("stopped")
+}
+
 // ## Connections
 
 // Sends a request on the named connection, which stays open. Returns the reply, which is empty if
@@ -44,6 +56,10 @@ fn exchange(connection: Str, text: Str, timeout: Duration) -> Text {
   if reply.is_empty() { return "" }
   reply.strip_suffix("\n") else panic("a reply has no newline: {reply}")
 }
+
+// When the reply that was just read arrived, in milliseconds. write_bytes only returns once nothing
+// more has come for 100 ms.
+fn last_reply_at() -> Int { checkpoint().at - 100 }
 
 // Whether the server has closed the connection, or does within a second.
 fn is_closed(connection: Str) -> Bool { write_bytes(connection, "", 1s).is_closed() }
@@ -85,6 +101,14 @@ fn expect_takes(connection: Str, category: Str, expected: Str) {
 // Expects DUE to give these lines, which have commas between them here.
 fn expect_due(connection: Str, category: Str, lines: Str) {
   expect send(connection, "DUE {category}") == lines.replace(", ", "\n")
+}
+
+// Makes a change, and expects it to get a waiting station that card within a second.
+fn expect_served_within_a_second(station: Str, change: Str, card: Str) {
+  set_up([change])
+  changed_at = last_reply_at()
+  expect receive(station) == "CARD {card}"
+  expect last_reply_at() <= changed_at + 1_000
 }
 
 // ## Tests
@@ -343,9 +367,7 @@ test "a station waits until the minute when its separation is over" {
     block_wxyz()
     clears_at = (checkpoint().at / 60_000 + 2) * 60_000
     expect send("wxyz", "TAKE hits", 5m) == "CARD a1 ABBA | Waterloo"
-
-    // write_bytes returns 100 ms after the reply.
-    expect clears_at + 100 <= checkpoint().at <= clears_at + 200
+    expect clears_at <= last_reply_at() <= clears_at + 100
   })
 }
 
@@ -370,10 +392,7 @@ test "the station at the front gets a new card within a second, whenever it's ad
     block_wxyz()
     expect send("wxyz", "TAKE hits") == ""
     wait(delay)
-    expect send("director", "ADD hits b1 Blondie | Call Me") == "OK"
-    added_at = checkpoint().at - 100  // write_bytes returns 100 ms after the reply.
-    expect receive("wxyz") == "CARD b1 Blondie | Call Me"
-    expect checkpoint().at - 100 <= added_at + 1_000
+    expect_served_within_a_second("wxyz", "ADD hits b1 Blondie | Call Me", "b1 Blondie | Call Me")
   })
 }
 
@@ -671,7 +690,7 @@ test "a song waits out its rest, which is its station's own, and DUE counts the 
     expect_due("wxyz", "hits", "OK 3, a1 0 1, b1 0 1, a2 0 61")
     expect_takes("wxyz", "hits", "TIMEOUT")
     expect send("wxyz", "TAKE hits", 5m) == "CARD a1 ABBA | Waterloo"
-    expect noon + 100 <= checkpoint().at <= noon + 200  // write_bytes returns 100 ms after it.
+    expect noon <= last_reply_at() <= noon + 100
 
     sign_on("kabc", 0)
     expect_takes("kabc", "hits", "b1 a2 a1 b1")
@@ -711,10 +730,7 @@ test "nobody passes a station that waits for a song, and a shorter rest serves i
     expect send("director", "DUE hits", 50ms) == "OK 1\na1 0 180"
     for station in ["wxyz", "kabc"] { expect receive(station) == "" }
     wait(delay)
-    set_up(["REST hits 0"])
-    shortened_at = checkpoint().at - 100  // write_bytes returns 100 ms after the reply.
-    expect receive("wxyz") == "CARD a1 ABBA | Waterloo"
-    expect checkpoint().at - 100 <= shortened_at + 1_000
+    expect_served_within_a_second("wxyz", "REST hits 0", "a1 ABBA | Waterloo")
     expect receive("kabc") == "CARD a1 ABBA | Waterloo"
   })
 }
@@ -745,13 +761,11 @@ test "rests and songs' plays survive a kill, and then a shutdown" {
     set_up(["CATEGORY hits", "ADD hits a1 ABBA | Waterloo", "STATION wxyz 60", "REST hits 180"])
     set_clock(9, 0)
     expect_takes("director", "hits", "a1")
-    for connection in ["killed", "stopped"] {
-      if connection == "killed" { kill() } else { send_sigterm() }
-      start([])
+    after_each_kind_of_restart(connection => {
       set_clock(10, 0)
       expect send(connection, "STATION wxyz 60") == "OK"
       expect_due(connection, "hits", "OK 1, a1 0 120")
-    }
+    })
   })
 }
 
@@ -923,10 +937,7 @@ test "an edit that lets a card air serves the station at the front within a seco
     expect_takes("wxyz", "hits", "a1")
     expect send("wxyz", "TAKE hits") == ""
     wait(delay)
-    set_up(["EDIT c1 Cher | Believe"])
-    edited_at = checkpoint().at - 100  // write_bytes returns 100 ms after the reply.
-    expect receive("wxyz") == "CARD c1 Cher | Believe"
-    expect checkpoint().at - 100 <= edited_at + 1_000
+    expect_served_within_a_second("wxyz", "EDIT c1 Cher | Believe", "c1 Cher | Believe")
   })
 }
 
@@ -934,11 +945,9 @@ test "an edit survives a kill, and then a shutdown" {
   with_server(() => {
     set_up(["CATEGORY hits", "ADD hits b1 Blondei | Cal Me", "ADD hits c1 Cher | Believe"])
     set_up(["EDIT b1 Blondie | Call Me"])
-    for connection in ["killed", "stopped"] {
-      if connection == "killed" { kill() } else { send_sigterm() }
-      start([])
+    after_each_kind_of_restart(connection => {
       expect send(connection, "LIST hits") == "OK 2\nb1 Blondie | Call Me\nc1 Cher | Believe"
-    }
+    })
   })
 }
 
@@ -997,16 +1006,14 @@ test "a song keeps resting on every station through edits, a kill and a shutdown
     }
 
     set_up(["EDIT b1 Blondei | Call Me", "EDIT b1 Blondie | Call Me"])
-    for connection in ["killed", "stopped"] {
-      if connection == "killed" { kill() } else { send_sigterm() }
-      start([])
+    after_each_kind_of_restart(connection => {
       set_clock(10, 0)
       expect send(connection, "STATION wxyz 60") == "OK"
       expect_due(connection, "hits", "OK 1, b1 0 120")
       expect_takes(connection, "hits", "TIMEOUT")
       expect send(connection, "STATION kabc 60") == "OK"
       expect_due(connection, "hits", "OK 1, b1 10 130")
-    }
+    })
   })
 }
 
