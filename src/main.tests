@@ -1,5 +1,5 @@
-// These tests run the real main on a simulated network, disk and clock.
-import codec
+// Helpers for the tests in scenes/, which run the real main on a simulated network, disk and clock.
+// They're here because only main's own tests can start it.
 import tasks
 import server/scenarios {
   checkpoint, close, count_writes_containing, kill, move_clock, power_loss, send_sigterm,
@@ -10,12 +10,15 @@ with scenarios
 
 // ## The server and its clock
 
-fn with_server(scene: fn()) {
-  scenarios.run(main, settings: ["--listen", "127.0.0.1:8090"], scene)
+pub fn with_server(scene: fn()) { with_server_on([], scene) }
+
+// Starts the server on a disk that has these files, each of which is a path and its bytes.
+pub fn with_server_on(files: [(Str, [u8])], scene: fn()) {
+  scenarios.run(main, settings: ["--listen", "127.0.0.1:8090"], files: files, scene)
 }
 
 // Starts a fresh server whose only card is a1, in hits.
-fn with_waterloo(scene: fn()) {
+pub fn with_waterloo(scene: fn()) {
   with_server(() => {
     set_up(["CATEGORY hits", "ADD hits a1 ABBA | Waterloo"])
     scene()
@@ -23,13 +26,13 @@ fn with_waterloo(scene: fn()) {
 }
 
 // Sets the clock to the start of that minute of the day.
-fn set_clock(hour: Int, minute: Int) {
+pub fn set_clock(hour: Int, minute: Int) {
   move_clock(1h * hour + 1m * minute - Duration.from_ms(checkpoint().at % 24h.ms()))
 }
 
 // Restarts the server after a kill, and then after a shutdown. Each time, `check` gets the name of
 // a new connection.
-fn after_each_kind_of_restart(check: fn(Str)) {
+pub fn after_each_kind_of_restart(check: fn(Str)) {
   kill()
   start([])
   check("killed")
@@ -43,12 +46,14 @@ fn after_each_kind_of_restart(check: fn(Str)) {
 
 // Sends a request on the named connection, which stays open. Returns the reply, which is empty if
 // none arrives in time.
-fn send(connection: Str, request: Str, timeout: Duration = 2s) -> Text {
+pub fn send(connection: Str, request: Str, timeout: Duration = 2s) -> Text {
   exchange(connection, "{request}\n", timeout)
 }
 
 // Returns what has arrived on the connection, or arrives in time.
-fn receive(connection: Str, timeout: Duration = 2s) -> Text { exchange(connection, "", timeout) }
+pub fn receive(connection: Str, timeout: Duration = 2s) -> Text {
+  exchange(connection, "", timeout)
+}
 
 // Every reply has to end with a newline, which is left off.
 fn exchange(connection: Str, text: Str, timeout: Duration) -> Text {
@@ -59,24 +64,24 @@ fn exchange(connection: Str, text: Str, timeout: Duration) -> Text {
 
 // When the reply that was just read arrived, in milliseconds. write_bytes only returns once nothing
 // more has come for 100 ms.
-fn last_reply_at() -> Int { checkpoint().at - 100 }
+pub fn last_reply_at() -> Int { checkpoint().at - 100 }
 
 // Whether the server has closed the connection, or does within a second.
-fn is_closed(connection: Str) -> Bool { write_bytes(connection, "", 1s).is_closed() }
+pub fn is_closed(connection: Str) -> Bool { write_bytes(connection, "", 1s).is_closed() }
 
 // ## Requests
 
-fn set_up(requests: [Str]) {
+pub fn set_up(requests: [Str]) {
   for request in requests { expect send("director", request) == "OK" }
 }
 
 // Opens a connection that's named after its station.
-fn sign_on(station: Str, separation: Int) {
+pub fn sign_on(station: Str, separation: Int) {
   expect send(station, "STATION {station} {separation}") == "OK"
 }
 
 // Leaves wxyz unable to air the only card in hits for two minutes. kabc can air it at any time.
-fn block_wxyz() {
+pub fn block_wxyz() {
   set_up(["CATEGORY hits", "ADD hits a1 ABBA | Waterloo"])
   sign_on("wxyz", 2)
   sign_on("kabc", 0)
@@ -84,14 +89,14 @@ fn block_wxyz() {
 }
 
 // Returns the ids of a category's cards, in order.
-fn rotation(category: Str) -> Text {
+pub fn rotation(category: Str) -> Text {
   lines = send("auditor", "LIST {category}").lines().map(line => copy line)
   expect lines[0] == "OK {lines.size - 1}"
   lines[1..].map(line => copy line.cut(' ').0).join(" ")
 }
 
 // Sends a take of 0 seconds for each word, and expects that card or TIMEOUT.
-fn expect_takes(connection: Str, category: Str, expected: Str) {
+pub fn expect_takes(connection: Str, category: Str, expected: Str) {
   for word in expected.words() {
     reply = send(connection, "TAKE {category} 0")
     expect if word == "TIMEOUT" { reply == word } else { reply.starts_with("CARD {word} ") }
@@ -99,12 +104,12 @@ fn expect_takes(connection: Str, category: Str, expected: Str) {
 }
 
 // Expects DUE to give these lines, which have commas between them here.
-fn expect_due(connection: Str, category: Str, lines: Str) {
+pub fn expect_due(connection: Str, category: Str, lines: Str) {
   expect send(connection, "DUE {category}") == lines.replace(", ", "\n")
 }
 
 // Makes a change, and expects it to get a waiting station that card within a second.
-fn expect_served_within_a_second(station: Str, change: Str, card: Str) {
+pub fn expect_served_within_a_second(station: Str, change: Str, card: Str) {
   set_up([change])
   changed_at = last_reply_at()
   expect receive(station) == "CARD {card}"
@@ -592,46 +597,6 @@ test "rotations and plays survive a shutdown, and a new build" {
   })
 }
 
-// What an earlier build left in its folder at SIGTERM. wxyz, with a separation of 60, had taken one
-// card.
-data OldData { play_minute: Int, log_hex: List<Text> }
-
-// From the last build without rests. hits held `a1 ABBA | Waterloo`.
-const untitled_waterloo = OldData {
-  play_minute: 29_988_787,
-  log_hex: [
-    "0a0a0a0a0a0a0a0a0a0a0a0a0a0a0a0a0a0a0a0a0a0a0a0a0a0a0a0a0a0a0a0a0a0a0a0a0a0a0a0a0a0a0a0a0a",
-    "0a32343730313130313631202332203137390a0a3333303939393336383220302052c1ebd9c145b94468697473",
-    "c1ebd9c228474468697473846c2dd85dfa6e01e94857617465726c6f6f42613144414242414461626261c1ebd9",
-    "c2894b447778797a183cc3a81a447778797a44616262611bb397c9010a0a323138343231333439362031200a",
-  ],
-}
-
-// Starts this build on that folder, in the minute of the play.
-fn with_old_data(saved: OldData, scene: fn()) {
-  log = codec.from_hex(saved.log_hex.join("")) else panic("it isn't hex")
-  scenarios.run(
-    main,
-    settings: ["--listen", "127.0.0.1:8090"],
-    files: [("data/state_machine.0", "\n{"-".repeat(62)}\n"), ("data/state_machine.1", log)],
-    () => {
-      move_clock(Duration.from_ms(saved.play_minute * 60_000 - checkpoint().at))
-      scene()
-    },
-  )
-}
-
-test "cards and plays that were saved before titles had keys still open" {
-  with_old_data(untitled_waterloo, () => {
-    sign_on("wxyz", 60)
-    move_clock(59m)
-    expect send("wxyz", "TAKE hits 0") == "TIMEOUT"
-    move_clock(1m)
-    expect send("wxyz", "TAKE hits 0") == "CARD a1 ABBA | Waterloo"
-  })
-}
-
-// These run many times, with a crash, a power loss or a bad disk at each write and sync in turn.
 test "whatever fails, a take happens whole or not at all, and its reply is true" {
   with_server(() => {
     set_up(["CATEGORY hits", "ADD hits a1 ABBA | Waterloo", "ADD hits b1 Blondie | Call Me"])
@@ -671,8 +636,6 @@ test "a take whose sync fails gives no card, and is reported as unconfirmed" {
     expect send("wxyz", "TAKE hits", 5m) == "ERR unconfirmed"
   })
 }
-
-// ## Rests
 
 test "a song waits out its rest, which is its station's own, and DUE counts the minutes" {
   with_server(() => {
@@ -766,17 +729,6 @@ test "rests and songs' plays survive a kill, and then a shutdown" {
       expect send(connection, "STATION wxyz 60") == "OK"
       expect_due(connection, "hits", "OK 1, a1 0 120")
     })
-  })
-}
-
-test "a play that was saved with no title counts for its artist alone" {
-  with_old_data(untitled_waterloo, () => {
-    move_clock(30m)
-    set_up(["STATION wxyz 60", "REST hits 180"])
-    expect_due("director", "hits", "OK 1, a1 30 0")
-    move_clock(30m)
-    expect_takes("director", "hits", "a1")
-    expect_due("director", "hits", "OK 1, a1 60 180")
   })
 }
 
@@ -877,8 +829,6 @@ test "whatever fails, a rest and a play that were confirmed keep the song from r
     }
   })
 }
-
-// ## Edits
 
 test "an edit needs no station, and corrects a card where it stands" {
   with_server(() => {
@@ -1069,92 +1019,6 @@ test "whatever fails during an edit, a card that was played doesn't repeat" {
     expect_takes("again", "hits", "TIMEOUT")
   })
 }
-
-test "a play that was saved with no title follows its artist's cards through edits" {
-  with_old_data(untitled_waterloo, () => {
-    move_clock(30m)
-    set_up(["STATION wxyz 60", "REST hits 180"])
-    for artist in ["Stonewal Jackson", "Stonewall Jackson"] {
-      set_up(["EDIT a1 {artist} | Waterloo"])
-      expect_due("director", "hits", "OK 1, a1 30 0")
-    }
-
-    expect_takes("director", "hits", "TIMEOUT")
-    move_clock(30m)
-    expect_takes("director", "hits", "a1")
-  })
-}
-
-test "a play with no title holds back an edited card for its own separation, and no longer" {
-  with_old_data(untitled_waterloo, () => {
-    move_clock(60m)
-    set_up(["STATION wxyz 60", "ADD hits c1 ABBA | Believe"])
-    expect_takes("director", "hits", "a1 TIMEOUT")
-    set_up(["EDIT c1 Cher | Believe"])
-    expect_takes("director", "hits", "c1")
-  })
-}
-
-// From the last build without rests. b held `b1 ABBA | Call Me`, which was taken, and a held
-// `a1 ABAB | Waterloo`.
-const untitled_call_me = OldData {
-  play_minute: 29_989_007,
-  log_hex: [
-    "0a0a0a0a0a0a0a0a0a0a0a0a0a0a0a0a0a0a0a0a0a0a0a0a0a0a0a0a0a0a0a0a0a0a0a0a0a0a0a0a0a0a0a0a0a",
-    "0a0a323832383137313638202332203231390a0a3231303630313437303620302052c1ebd9c145b94162c1ebd9",
-    "c228474162846c2dd85dfa6e01e94743616c6c204d6542623144414242414461626261c1ebd9c145b94161c1eb",
-    "d9c228474161846c2dd85dfa6e01e94857617465726c6f6f42613144414241424461626162c1ebd9c2894b4477",
-    "78797a183cc3a81a447778797a44616262611b8f98c9010a0a323138343231333439362031200a",
-  ],
-}
-
-test "a play with no title follows its card, though its artist has a later play with a title" {
-  was_abba = each(false, true)
-  between_edits = each("nothing", "kill", "stop")
-  with_old_data(untitled_call_me, () => {
-    if was_abba { set_up(["REMOVE a1", "ADD a a1 ABBA | Waterloo"]) }
-    set_up(["STATION wxyz {if was_abba { 0 } else { 60 }}"])
-    expect_takes("director", "a", "a1")
-    set_up(["STATION wxyz 60", "EDIT a1 ABBA | Waterloo"])
-    if between_edits != "nothing" {
-      if between_edits == "kill" { kill() } else { send_sigterm() }
-      start([])
-    }
-
-    for request in ["STATION wxyz 60", "EDIT b1 Blondie | Call Me"] {
-      expect send("again", request) == "OK"
-    }
-
-    expect_takes("again", "b", "TIMEOUT")
-    move_clock(60m)
-    expect_takes("again", "b", "b1")
-  })
-}
-
-// From the last build that saved plays station by station. hits held `a1 ABBA | Waterloo`, which
-// was taken, and `c1 ABBA | Believe`.
-const titled_waterloo = OldData {
-  play_minute: 29_989_007,
-  log_hex: [
-    "0a0a0a0a0a0a0a0a0a0a0a0a0a0a0a0a0a0a0a0a0a0a0a0a0a0a0a0a0a0a0a0a0a0a0a0a0a0a0a0a0a0a0a0a0a",
-    "0a33353433303636323535202332203238350a0a3431333130383239363920302052c1ebd9c145b94468697473",
-    "c1ebd9c2284744686974738500006c2dd85d496bfa6e024742656c69657665426331826c2dfa6e4762656c6965",
-    "766544616262614441424241c1ebd9c2284744686974738500006c2dd85d496bfa6e024857617465726c6f6f42",
-    "6131826c2dfa6e4877617465726c6f6f44616262614441424241c1ebd9c2894b447778797a183cc3a81a447778",
-    "797a44616262611b8f98c901c3b544447778797a826c2dfa6e4877617465726c6f6f44616262611b8f98c9010a",
-    "0a323138343231333439362031200a",
-  ],
-}
-
-test "a play that an earlier build saved with its title follows no other song" {
-  with_old_data(titled_waterloo, () => {
-    set_up(["STATION wxyz 60", "REST hits 180", "EDIT c1 Cher | Believe"])
-    expect_due("director", "hits", "OK 2, c1 0 0, a1 60 180")
-    expect send("director", "TAKE hits 0") == "CARD c1 Cher | Believe"
-  })
-}
-
-// ## Categories that don't exist
 
 test "stations that take at once from a category that doesn't exist are all told so" {
   request = each("TAKE nope 0", "TAKE nope 5", "TAKE nope")
