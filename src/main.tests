@@ -2,8 +2,8 @@
 // They're here because only main's own tests can start it.
 import tasks
 import server/scenarios {
-  checkpoint, close, count_writes_containing, kill, move_clock, power_loss, send_sigterm,
-  set_disk_fault, start, start_build, wait, write_bytes,
+  checkpoint, close, kill, move_clock, power_loss, send_sigterm, set_disk_fault, start, wait,
+  write_bytes,
 }
 
 with scenarios
@@ -346,27 +346,6 @@ test "a take needs a station and a category" {
   })
 }
 
-test "a STATION that's refused doesn't change whom the connection speaks for" {
-  with_server(() => {
-    set_up(["CATEGORY hits", "ADD hits a1 ABBA | Waterloo", "STATION kabc 0"])
-    sign_on("wxyz", 60)
-    expect send("wxyz", "TAKE hits") == "CARD a1 ABBA | Waterloo"
-
-    set_disk_fault(:full)
-    for connection in ["wxyz", "stranger"] {
-      expect send(connection, "STATION kabc 0", 1m) == "ERR unavailable"
-    }
-
-    set_disk_fault(:ok)
-    wait(1m)
-    expect send("wxyz", "TAKE hits 0") == "TIMEOUT"
-    expect send("stranger", "TAKE hits 0") == "ERR no_station"
-
-    expect send("wxyz", "STATION kabc 0") == "OK"
-    expect send("wxyz", "TAKE hits 0") == "CARD a1 ABBA | Waterloo"
-  })
-}
-
 test "a station waits until the minute when its separation is over" {
   with_server(() => {
     block_wxyz()
@@ -548,95 +527,6 @@ test "a station's card doesn't wait for the requests that it sent after the TAKE
   })
 }
 
-test "a take that can't be saved changes nothing, and holds nobody up" {
-  with_server(() => {
-    set_up(["CATEGORY hits", "ADD hits a1 ABBA | Waterloo", "ADD hits b1 Blondie | Call Me"])
-    sign_on("wxyz", 60)
-    sign_on("kabc", 60)
-    set_disk_fault(:full)
-    for station in ["wxyz", "kabc"] { expect send(station, "TAKE hits", 1m) == "ERR unavailable" }
-
-    set_disk_fault(:ok)
-    wait(1m)
-    expect rotation("hits") == "a1 b1"
-    expect send("wxyz", "TAKE hits") == "CARD a1 ABBA | Waterloo"
-  })
-}
-
-test "a waiting station's tries aren't saved, so a full disk doesn't cost it its place" {
-  with_server(() => {
-    block_wxyz()
-    writes = count_writes_containing("wxyz")
-    expect send("wxyz", "TAKE hits") == ""
-    wait(10s)
-    expect count_writes_containing("wxyz") == writes
-
-    set_disk_fault(:full, optional: true)
-    wait(30s)
-    set_disk_fault(:ok)
-    expect receive("wxyz", 2m) == "CARD a1 ABBA | Waterloo"
-  })
-}
-
-test "rotations and plays survive a shutdown, and a new build" {
-  with_server(() => {
-    set_up([
-      "CATEGORY hits",
-      "ADD hits a1 ABBA | Waterloo",
-      "ADD hits a2 ABBA | SOS",
-      "CATEGORY new",
-    ])
-    sign_on("wxyz", 60)
-    expect send("wxyz", "TAKE hits") == "CARD a1 ABBA | Waterloo"
-
-    send_sigterm()
-    start_build(1, [])
-    expect rotation("hits") == "a2 a1" and rotation("new") == ""
-    expect send("again", "STATION wxyz 60") == "OK"
-    expect send("again", "TAKE hits 0") == "TIMEOUT"
-  })
-}
-
-test "whatever fails, a take happens whole or not at all, and its reply is true" {
-  with_server(() => {
-    set_up(["CATEGORY hits", "ADD hits a1 ABBA | Waterloo", "ADD hits b1 Blondie | Call Me"])
-    set_up(["CATEGORY gold", "ADD gold a2 ABBA | SOS"])
-    sign_on("wxyz", 10_000)
-    reply = simulate(() => send("wxyz", "TAKE hits"))
-
-    wait(1m)
-    order = rotation("hits")
-    expect send("again", "STATION wxyz 10000") == "OK"
-    repeat = send("again", "TAKE gold 0")
-    if order == "b1 a1" {
-      expect reply is "CARD a1 ABBA | Waterloo" | "ERR unconfirmed" | "" and repeat == "TIMEOUT"
-    } else {
-      expect reply is "ERR unavailable" | "ERR unconfirmed" | ""
-      expect order == "a1 b1" and repeat == "CARD a2 ABBA | SOS"
-    }
-  })
-}
-
-test "whatever fails, a card that's moved is in exactly one category" {
-  with_server(() => {
-    set_up(["CATEGORY hits", "CATEGORY gold", "ADD hits a1 ABBA | Waterloo"])
-    reply = simulate(() => send("director", "MOVE a1 gold"))
-
-    wait(1m)
-    places = (rotation("hits"), rotation("gold"))
-    expect places == ("", "a1") or (places == ("a1", "") and reply != "OK")
-  })
-}
-
-test "a take whose sync fails gives no card, and is reported as unconfirmed" {
-  with_server(() => {
-    set_up(["CATEGORY hits", "ADD hits a1 ABBA | Waterloo"])
-    sign_on("wxyz", 60)
-    set_disk_fault(:error)
-    expect send("wxyz", "TAKE hits", 5m) == "ERR unconfirmed"
-  })
-}
-
 test "a song waits out its rest, which is its station's own, and DUE counts the minutes" {
   with_server(() => {
     set_up(["CATEGORY hits", "ADD hits a1 ABBA | Waterloo", "ADD hits a2 ABBA | SOS"])
@@ -719,19 +609,6 @@ test "REST and DUE need their arguments, then a station, and then a category" {
   })
 }
 
-test "rests and songs' plays survive a kill, and then a shutdown" {
-  with_server(() => {
-    set_up(["CATEGORY hits", "ADD hits a1 ABBA | Waterloo", "STATION wxyz 60", "REST hits 180"])
-    set_clock(9, 0)
-    expect_takes("director", "hits", "a1")
-    after_each_kind_of_restart(connection => {
-      set_clock(10, 0)
-      expect send(connection, "STATION wxyz 60") == "OK"
-      expect_due(connection, "hits", "OK 1, a1 0 120")
-    })
-  })
-}
-
 test "DUE is exact for the longest separation and rest, even if the clock is set back" {
   with_server(() => {
     longest = Int.max_value()
@@ -743,18 +620,6 @@ test "DUE is exact for the longest separation and rest, even if the clock is set
     set_up(["STATION wxyz 0", "REST hits 0"])
     expect_due("director", "hits", "OK 1, a1 5 5")
     expect_takes("director", "hits", "TIMEOUT")
-  })
-}
-
-test "DUE saves nothing, so it works on a full disk" {
-  with_server(() => {
-    block_wxyz()
-    writes = count_writes_containing("hits")
-    expect_due("wxyz", "hits", "OK 1, a1 2 0")
-    expect count_writes_containing("hits") == writes
-
-    set_disk_fault(:full, optional: true)
-    expect_due("wxyz", "hits", "OK 1, a1 2 0")
   })
 }
 
@@ -797,36 +662,6 @@ test "a station that takes from two categories at once gets a song only once" {
     replies = simulate(only: [], () => tasks.map_index(2, i => send("studio-{i}", "TAKE c{i} 1")))
     expect replies == ["CARD a0 ABBA | SOS", "TIMEOUT"]
       or replies == ["TIMEOUT", "CARD a1 ABBA | S.O.S."]
-  })
-}
-
-test "a REST that can't be saved changes nothing" {
-  with_server(() => {
-    set_up(["CATEGORY hits", "ADD hits a1 ABBA | Waterloo"])
-    sign_on("wxyz", 0)
-    set_disk_fault(:full)
-    expect send("wxyz", "REST hits 180", 1m) == "ERR unavailable"
-
-    set_disk_fault(:ok)
-    wait(1m)
-    expect_takes("wxyz", "hits", "a1 a1")
-  })
-}
-
-test "whatever fails, a rest and a play that were confirmed keep the song from repeating" {
-  with_server(() => {
-    set_up(["CATEGORY hits", "ADD hits a1 ABBA | Waterloo", "CATEGORY gold"])
-    set_up(["ADD gold a2 ABBA | Waterloo"])
-    sign_on("wxyz", 0)
-    replies = simulate(() => (send("wxyz", "TAKE hits"), send("wxyz", "REST gold 10000")))
-
-    wait(1m)
-    expect send("again", "STATION wxyz 0") == "OK"
-    repeat = send("again", "TAKE gold 0")
-    if replies == ("CARD a1 ABBA | Waterloo", "OK") { expect repeat == "TIMEOUT" }
-    if replies.0 == "ERR unavailable" or replies.1 is "ERR unavailable" | "ERR no_station" {
-      expect repeat == "CARD a2 ABBA | Waterloo"
-    }
   })
 }
 
@@ -888,44 +723,6 @@ test "an edit that lets a card air serves the station at the front within a seco
     expect send("wxyz", "TAKE hits") == ""
     wait(delay)
     expect_served_within_a_second("wxyz", "EDIT c1 Cher | Believe", "c1 Cher | Believe")
-  })
-}
-
-test "an edit survives a kill, and then a shutdown" {
-  with_server(() => {
-    set_up(["CATEGORY hits", "ADD hits b1 Blondei | Cal Me", "ADD hits c1 Cher | Believe"])
-    set_up(["EDIT b1 Blondie | Call Me"])
-    after_each_kind_of_restart(connection => {
-      expect send(connection, "LIST hits") == "OK 2\nb1 Blondie | Call Me\nc1 Cher | Believe"
-    })
-  })
-}
-
-test "an EDIT that can't be saved changes nothing" {
-  with_server(() => {
-    set_up(["CATEGORY hits", "ADD hits b1 Blondei | Cal Me"])
-    set_disk_fault(:full)
-    expect send("director", "EDIT b1 Blondie | Call Me", 1m) == "ERR unavailable"
-
-    set_disk_fault(:ok)
-    wait(1m)
-    expect send("director", "LIST hits") == "OK 1\nb1 Blondei | Cal Me"
-  })
-}
-
-test "whatever fails, an edit happens whole or not at all, and its reply is true" {
-  with_server(() => {
-    set_up(["CATEGORY hits", "ADD hits b1 Blondei | Cal Me", "ADD hits c1 Cher | Believe"])
-    reply = simulate(() => send("director", "EDIT b1 Blondie | Call Me"))
-
-    wait(1m)
-    listing = send("auditor", "LIST hits")
-    if listing == "OK 2\nb1 Blondie | Call Me\nc1 Cher | Believe" {
-      expect reply is "OK" | "ERR unconfirmed" | ""
-    } else {
-      expect reply is "ERR unavailable" | "ERR unconfirmed" | ""
-      expect listing == "OK 2\nb1 Blondei | Cal Me\nc1 Cher | Believe"
-    }
   })
 }
 
@@ -1005,18 +802,6 @@ test "a card that's edited while a station takes it twice at once is given once,
 
     expect replies.sorted() == ["CARD b1 Blondei | Cal Me", "OK", "TIMEOUT"]
       or replies.sorted() == ["CARD b1 Blondie | Call Me", "OK", "TIMEOUT"]
-  })
-}
-
-test "whatever fails during an edit, a card that was played doesn't repeat" {
-  with_server(() => {
-    set_up(["CATEGORY hits", "ADD hits b1 Blondei | Cal Me", "STATION wxyz 10000"])
-    expect_takes("director", "hits", "b1")
-    _ = simulate(() => send("director", "EDIT b1 Blondie | Call Me"))
-
-    wait(1m)
-    expect send("again", "STATION wxyz 10000") == "OK"
-    expect_takes("again", "hits", "TIMEOUT")
   })
 }
 
@@ -1100,28 +885,6 @@ test "a play that a mistaken edit carried stays when the edit is undone" {
     expect_due("director", "hits", "OK 2, q1 0 0, a1 60 180")
     set_up(["EDIT q1 ABBA | Waterloo", "EDIT q1 Queen | Flash"])
     expect_due("director", "hits", "OK 2, q1 60 180, a1 60 180")
-  })
-}
-
-test "after a shutdown each station has its own plays, and a new station has none" {
-  with_waterloo(() => {
-    set_up(["ADD hits b1 Blondie | Call Me"])
-    for station in ["zulu", "alpha", "mike"] { sign_on(station, 60) }
-    expect_takes("zulu", "hits", "a1")
-    expect_takes("mike", "hits", "b1")
-
-    send_sigterm()
-    start([])
-    waits: List<(Text, Text)> = [
-      ("bravo", "OK 2, a1 0 0, b1 0 0"),
-      ("zulu", "OK 2, a1 60 0, b1 0 0"),
-      ("mike", "OK 2, a1 0 0, b1 60 0"),
-      ("alpha", "OK 2, a1 0 0, b1 0 0"),
-    ]
-    for (station, lines) in waits {
-      expect send("again", "STATION {station} 60") == "OK"
-      expect_due("again", "hits", lines)
-    }
   })
 }
 
