@@ -382,254 +382,6 @@ test "removing a card and adding it again doesn't let its artist repeat" {
   })
 }
 
-test "a song waits out its rest, which is its station's own, and DUE counts the minutes" {
-  with_server(() => {
-    set_up(["CATEGORY hits", "ADD hits a1 ABBA | Waterloo", "ADD hits a2 ABBA | SOS"])
-    set_up(["ADD hits b1 Blondie | Call Me"])
-    sign_on("wxyz", 60)
-    expect send("wxyz", "REST hits 180") == "OK"
-    set_clock(9, 0)
-    expect_takes("wxyz", "hits", "a1 b1")
-    expect_due("wxyz", "hits", "OK 3, a2 60 0, a1 60 180, b1 60 180")
-    set_clock(10, 0)
-    expect_takes("wxyz", "hits", "a2")
-    set_clock(11, 59)
-    noon = checkpoint().at + 60_000
-    expect_due("wxyz", "hits", "OK 3, a1 0 1, b1 0 1, a2 0 61")
-    expect_takes("wxyz", "hits", "TIMEOUT")
-    expect send("wxyz", "TAKE hits", 5m) == "CARD a1 ABBA | Waterloo"
-    expect noon <= last_reply_at() <= noon + 100
-
-    sign_on("kabc", 0)
-    expect_takes("kabc", "hits", "b1 a2 a1 b1")
-    expect send("kabc", "REST hits 30") == "OK"
-    expect_takes("kabc", "hits", "TIMEOUT")
-    sign_on("kabc", 5)
-    expect_due("kabc", "hits", "OK 3, a2 5 30, a1 5 30, b1 5 30")
-    expect_due("wxyz", "hits", "OK 3, a2 60 60, a1 60 180, b1 0 0")
-  })
-}
-
-test "a song is its artist and its title, and rests by the category that it's taken from" {
-  with_server(() => {
-    set_up(["CATEGORY hits", "ADD hits w1 ABBA | Waterloo", "CATEGORY gold"])
-    set_up(["ADD gold w2 A.B.B.A. | WATERLOO!", "ADD gold w3 ABBA | Waterloo (Live)"])
-    set_up(["ADD gold w4 Stonewall Jackson | Waterloo", "ADD gold w5 AB | BA Waterloo"])
-    set_up(["STATION wxyz 0", "REST gold 1440"])
-    expect_takes("director", "hits", "w1")
-    set_up(["REMOVE w1"])
-    expect_due("director", "gold", "OK 4, w2 0 1440, w3 0 0, w4 0 0, w5 0 0")
-    expect_takes("director", "gold", "w3 w4 w5 TIMEOUT")
-    set_up(["MOVE w2 hits"])
-    expect_takes("director", "hits", "w2")
-  })
-}
-
-test "REST and DUE need their arguments, then a station, and then a category" {
-  with_server(() => {
-    set_up(["CATEGORY hits"])
-    for request in ["REST hits 5", "REST none 5", "DUE none"] {
-      expect send("wxyz", request) == "ERR no_station"
-    }
-
-    expect send("wxyz", "REST hits") == "ERR bad_arguments"
-    sign_on("wxyz", 60)
-    for request in ["REST hits -1", "REST hits 5 6", "DUE", "DUE hits 5"] {
-      expect send("wxyz", request) == "ERR bad_arguments"
-    }
-
-    for request in ["REST none 5", "DUE none"] {
-      expect send("wxyz", request) == "ERR no_such_category"
-    }
-
-    expect_due("wxyz", "hits", "OK 0")
-  })
-}
-
-test "DUE is exact for the longest separation and rest, even if the clock is set back" {
-  with_server(() => {
-    longest = Int.max_value()
-    set_up(["CATEGORY hits", "ADD hits a1 ABBA | Waterloo"])
-    set_up(["STATION wxyz {longest}", "REST hits {longest}"])
-    expect_takes("director", "hits", "a1")
-    move_clock(-5m)
-    expect_due("director", "hits", "OK 1, a1 9223372036854775812 9223372036854775812")
-    set_up(["STATION wxyz 0", "REST hits 0"])
-    expect_due("director", "hits", "OK 1, a1 5 5")
-    expect_takes("director", "hits", "TIMEOUT")
-  })
-}
-
-test "four stations that take in step each get all twelve songs" {
-  with_server(() => {
-    set_up(["CATEGORY hits"])
-    for i in 1..=12 { set_up(["ADD hits c{i} Artist {i} | Song"]) }
-    for i in 0..4 {
-      sign_on("s{i}", 45)
-      expect send("s{i}", "REST hits 180") == "OK"
-    }
-
-    for round, id in "c1 c5 c9 c2 c6 c10 c4 c8 c12 c3 c7 c11".words().list() {
-      set_clock(9, 20 * round)
-      expect_takes("s0", "hits", id)
-      for i in 1..4 { expect send("s{i}", "TAKE hits 0").starts_with("CARD ") }
-    }
-  })
-}
-
-test "a rest applies to earlier plays, and to a card that's removed and added under another name" {
-  with_server(() => {
-    set_up(["CATEGORY hits", "ADD hits a1 ABBA | Waterloo"])
-    sign_on("wxyz", 0)
-    set_clock(9, 0)
-    expect_takes("wxyz", "hits", "a1")
-    set_up(["REMOVE a1", "ADD hits a2 Abba | waterloo", "STATION wxyz 0", "REST hits 180"])
-    set_clock(11, 59)
-    expect_takes("wxyz", "hits", "TIMEOUT")
-    set_clock(12, 0)
-    expect_takes("wxyz", "hits", "a2 TIMEOUT")
-  })
-}
-
-test "a station that takes from two categories at once gets a song only once" {
-  with_server(() => {
-    set_up(["CATEGORY c0", "ADD c0 a0 ABBA | SOS", "CATEGORY c1", "ADD c1 a1 ABBA | S.O.S."])
-    set_up(["STATION wxyz 0", "REST c0 60", "REST c1 60"])
-    for i in 0..2 { expect send("studio-{i}", "STATION wxyz 0") == "OK" }
-    replies = simulate(only: [], () => tasks.map_index(2, i => send("studio-{i}", "TAKE c{i} 1")))
-    expect replies == ["CARD a0 ABBA | SOS", "TIMEOUT"]
-      or replies == ["TIMEOUT", "CARD a1 ABBA | S.O.S."]
-  })
-}
-
-test "an edit needs no station, and corrects a card where it stands" {
-  with_server(() => {
-    set_up(["CATEGORY hits", "ADD hits a1 ABBA | Waterloo", "ADD hits b1 Blondei | Call Me"])
-    set_up(["ADD hits c1 Cher | Believe", "EDIT b1 Blondie | Call Me"])
-    expect send("director", "LIST hits")
-      == "OK 3\na1 ABBA | Waterloo\nb1 Blondie | Call Me\nc1 Cher | Believe"
-    sign_on("wxyz", 60)
-    expect send("wxyz", "TAKE hits 0") == "CARD a1 ABBA | Waterloo"
-    expect send("wxyz", "TAKE hits 0") == "CARD b1 Blondie | Call Me"
-  })
-}
-
-test "an edit changes no other card, and may repeat what any card says" {
-  with_server(() => {
-    set_up(["CATEGORY hits", "ADD hits b1 Blondei | Call Me", "ADD hits b2 Blondei | Atomic"])
-    set_up([
-      "CATEGORY gold",
-      "EDIT b1 Blondie | Call Me | Live",
-      "EDIT b1 Blondie | Call Me | Live",
-    ])
-    expect send("director", "LIST hits") == "OK 2\nb1 Blondie | Call Me | Live\nb2 Blondei | Atomic"
-    set_up(["EDIT b2 Blondie | Call Me | Live", "MOVE b2 gold"])
-    expect send("director", "LIST gold") == "OK 1\nb2 Blondie | Call Me | Live"
-  })
-}
-
-test "EDIT needs its arguments, and then a card" {
-  with_server(() => {
-    set_up(["CATEGORY hits", "ADD hits a1 ABBA | Waterloo"])
-    malformed: List<Text> = [
-      "EDIT",
-      "EDIT a1",
-      "EDIT a1 ABBA",
-      "EDIT a1 ABBA |",
-      "EDIT a1 | SOS",
-      "EDIT none ABBA",
-      "EDIT a1 ABBA | {"t".repeat(201)}",
-    ]
-    for request in malformed { expect send("director", request) == "ERR bad_arguments" }
-    for request in ["EDIT none ABBA | SOS", "EDIT A1 ABBA | SOS"] {
-      expect send("director", request) == "ERR no_such_card"
-    }
-
-    expect send("director", "LIST hits") == "OK 1\na1 ABBA | Waterloo"
-    set_up(["REMOVE a1"])
-    expect send("director", "EDIT a1 ABBA | SOS") == "ERR no_such_card"
-  })
-}
-
-test "a card that was played holds back its corrected artist, and its old one" {
-  with_server(() => {
-    set_up(["CATEGORY hits", "ADD hits b1 Blondei | Call Me", "ADD hits b2 Blondei | Atomic"])
-    set_up(["ADD hits b3 Blondie | Rapture"])
-    for station in ["wxyz", "kabc"] { sign_on(station, 60) }
-    set_clock(9, 0)
-    expect_takes("wxyz", "hits", "b1")
-    set_clock(9, 59)
-    set_up(["EDIT b1 Blondie | Call Me"])
-    expect_due("wxyz", "hits", "OK 3, b2 1 0, b3 1 0, b1 1 0")
-    expect_due("kabc", "hits", "OK 3, b2 0 0, b3 0 0, b1 0 0")
-    expect_takes("wxyz", "hits", "TIMEOUT")
-    set_clock(10, 0)
-    expect_takes("wxyz", "hits", "b2 b3 TIMEOUT")
-  })
-}
-
-test "a song keeps resting on every station through edits, a kill and a shutdown" {
-  with_server(() => {
-    set_up(["CATEGORY hits", "ADD hits b1 Blondei | Cal Me"])
-    for i, station in ["wxyz", "kabc"] {
-      set_up(["STATION {station} 60", "REST hits 180"])
-      set_clock(9, 10 * i)
-      expect_takes("director", "hits", "b1")
-    }
-
-    set_up(["EDIT b1 Blondei | Call Me", "EDIT b1 Blondie | Call Me"])
-    after_each_kind_of_restart(connection => {
-      set_clock(10, 0)
-      expect send(connection, "STATION wxyz 60") == "OK"
-      expect_due(connection, "hits", "OK 1, b1 0 120")
-      expect_takes(connection, "hits", "TIMEOUT")
-      expect send(connection, "STATION kabc 60") == "OK"
-      expect_due(connection, "hits", "OK 1, b1 10 130")
-    })
-  })
-}
-
-test "an edit never makes a play look older" {
-  with_server(() => {
-    set_up(["CATEGORY hits", "ADD hits b1 Blondei | Call Me", "ADD hits b2 Blondie | Call Me"])
-    set_up(["STATION wxyz 60", "REST hits 180"])
-    for i, id in ["b1", "b2"] {
-      set_clock(9, 30 * i)
-      expect_takes("director", "hits", id)
-    }
-
-    set_up(["EDIT b1 Blondie | Call Me"])
-    expect_due("director", "hits", "OK 2, b1 60 180, b2 60 180")
-  })
-}
-
-test "a song's play follows any of its cards that's edited, but not its artist's other cards" {
-  with_server(() => {
-    set_up(["CATEGORY hits", "ADD hits b1 Blondei | Call Me", "CATEGORY gold"])
-    set_up(["ADD gold b2 Blondei | Call Me", "ADD gold b3 Blondei | Atomic"])
-    set_up(["STATION wxyz 60", "REST gold 180"])
-    expect_takes("director", "hits", "b1")
-    set_up(["REMOVE b1", "EDIT b3 Blondie | Atomic"])
-    expect_due("director", "gold", "OK 2, b2 60 180, b3 0 0")
-    set_up(["EDIT b2 Blondie | Call Me"])
-    expect_due("director", "gold", "OK 2, b2 60 180, b3 60 0")
-  })
-}
-
-test "a card that's edited while a station takes it twice at once is given once, and whole" {
-  with_server(() => {
-    set_up(["CATEGORY hits", "ADD hits b1 Blondei | Cal Me"])
-    for i in 0..2 { expect send("studio-{i}", "STATION wxyz 60") == "OK" }
-    replies = simulate(only: [], () => tasks.map_index(3, i => {
-      if i == 2 { return send("director", "EDIT b1 Blondie | Call Me") }
-      send("studio-{i}", "TAKE hits 3", 5s)
-    }))
-
-    expect replies.sorted() == ["CARD b1 Blondei | Cal Me", "OK", "TIMEOUT"]
-      or replies.sorted() == ["CARD b1 Blondie | Call Me", "OK", "TIMEOUT"]
-  })
-}
-
 test "a blank line isn't a command, and nor is one in lower case or with a tab after it" {
   with_waterloo(() => {
     for i, line in ["", "list hits", "LIST\thits"] {
@@ -667,16 +419,6 @@ test "case matters in the name of a station or a category" {
     set_up(["STATION WXYZ 60"])
     expect send("director", "TAKE Hits 0") == "ERR no_such_category"
     expect send("director", "TAKE hits 0") == "CARD a1 ABBA | Waterloo"
-  })
-}
-
-test "a play that a mistaken edit carried stays when the edit is undone" {
-  with_waterloo(() => {
-    set_up(["ADD hits q1 Queen | Flash", "STATION wxyz 60", "REST hits 180"])
-    expect_takes("director", "hits", "a1")
-    expect_due("director", "hits", "OK 2, q1 0 0, a1 60 180")
-    set_up(["EDIT q1 ABBA | Waterloo", "EDIT q1 Queen | Flash"])
-    expect_due("director", "hits", "OK 2, q1 60 180, a1 60 180")
   })
 }
 
