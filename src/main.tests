@@ -1,10 +1,6 @@
 // Helpers for the tests in scenes/, which run the real main on a simulated network, disk and clock.
 // They're here because only main's own tests can start it.
-import server/scenarios {
-  checkpoint, close, kill, move_clock, power_loss, send_sigterm, start, wait, write_bytes,
-}
-
-with scenarios
+import server/scenarios { checkpoint, kill, move_clock, send_sigterm, start, write_bytes }
 
 // ## The server and its clock
 
@@ -112,115 +108,4 @@ pub fn expect_served_within_a_second(station: Str, change: Str, card: Str) {
   changed_at = last_reply_at()
   expect receive(station) == "CARD {card}"
   expect last_reply_at() <= changed_at + 1_000
-}
-
-// ## Tests
-
-test "a category lists its cards in the order they were added, even after a power failure" {
-  with_server(() => {
-    set_up(["CATEGORY hits", "ADD hits a1 ABBA | Waterloo", "ADD hits b1 Björk | Army of Me"])
-    power_loss()
-    start([])
-    expect send("reader", "CATEGORY hits") == "OK"
-    expect send("reader", "LIST hits") == "OK 2\na1 ABBA | Waterloo\nb1 Björk | Army of Me"
-  })
-}
-
-test "a card can't be added twice, or to a category that doesn't exist" {
-  with_server(() => {
-    set_up(["CATEGORY hits", "CATEGORY gold", "ADD hits a1 ABBA | Waterloo"])
-    expect send("director", "ADD hits a1 ABBA | SOS") == "ERR card_exists"
-    expect send("director", "ADD gold a1 ABBA | Waterloo") == "ERR card_exists"
-    expect send("director", "ADD jazz a2 ABBA | SOS") == "ERR no_such_category"
-    expect send("director", "LIST jazz") == "ERR no_such_category"
-    expect rotation("hits") == "a1" and rotation("gold") == ""
-  })
-}
-
-test "a line that isn't a command closes the connection, and the lines after it aren't run" {
-  with_server(() => {
-    reply = write_bytes("stranger", "LIST\nHELLO\nCATEGORY hits\n", 2s)
-    expect reply.bytes() == "ERR bad_arguments\nERR unknown_command\n" and reply.is_closed()
-    expect send("rambler", "x".repeat(1_025)) == "ERR line_too_long"
-    expect send("reader", "LIST hits") == "ERR no_such_category"
-  })
-}
-
-test "a line may have 1,024 bytes, with either line ending" {
-  with_server(() => {
-    for ending in ["", "\r"] {
-      expect send("director", "CATEGORY hits".pad_end(1_024) + ending) == "OK"
-    }
-  })
-}
-
-test "a connection is closed after 24 hours of silence, and no sooner" {
-  with_server(() => {
-    set_up(["CATEGORY hits"])
-    wait(24h - 2s)
-    expect not is_closed("director")
-    wait(1s)
-    expect is_closed("director")
-  })
-}
-
-test "a line has 30 seconds to arrive, and half of one is never run" {
-  with_server(() => {
-    set_up(["CATEGORY hits", "ADD hits a1 ABBA | Waterloo"])
-    expect write_bytes("director", "CATEGORY", 29s).bytes() == ""
-    set_up([" gold"])
-
-    expect not write_bytes("director", "REMOVE a", 20s).is_closed()
-    expect not write_bytes("director", "1", 9s).is_closed()
-    wait(1s)
-    expect is_closed("director")
-
-    expect write_bytes("quitter", "REMOVE a1", 1s).bytes() == ""
-    close("quitter")
-    wait(1s)
-    expect rotation("hits") == "a1"
-  })
-}
-
-test "a card that's moved leaves its category, and can serve a station that's waiting" {
-  with_server(() => {
-    block_wxyz()
-    set_up(["CATEGORY new", "ADD new b1 Blondie | Call Me"])
-    expect send("director", "MOVE b1 jazz") == "ERR no_such_category"
-    expect send("director", "MOVE z9 hits") == "ERR no_such_card"
-    expect rotation("new") == "b1"
-
-    expect send("wxyz", "TAKE hits") == ""
-    set_up(["MOVE b1 hits"])
-    expect receive("wxyz") == "CARD b1 Blondie | Call Me"
-    expect rotation("new") == "" and rotation("hits") == "a1 b1"
-  })
-}
-
-test "a blank line isn't a command, and nor is one in lower case or with a tab after it" {
-  with_waterloo(() => {
-    for i, line in ["", "list hits", "LIST\thits"] {
-      reply = write_bytes("stranger-{i}", "{line}\n", 2s)
-      expect reply.bytes() == "ERR unknown_command\n" and reply.is_closed()
-    }
-  })
-}
-
-test "an artist or a title can't have a tab, or a mark that changes the direction of text" {
-  with_waterloo(() => {
-    for request in ["ADD hits b1", "EDIT a1"] {
-      for song in ["Blondie | Call\u{202e} Me", "Blon\tdie | Call Me"] {
-        expect send("director", "{request} {song}") == "ERR bad_arguments"
-      }
-    }
-
-    expect send("director", "LIST hits") == "OK 1\na1 ABBA | Waterloo"
-  })
-}
-
-test "where two refusals apply, MOVE names the card, and ADD the category" {
-  with_waterloo(() => {
-    expect send("director", "MOVE z9 jazz") == "ERR no_such_card"
-    expect send("director", "ADD jazz a1 ABBA | SOS") == "ERR no_such_category"
-  })
 }
