@@ -5,8 +5,8 @@ import ../main { expect_due, expect_takes, send, set_up, sign_on, with_server_on
 
 with scenarios
 
-// What an earlier build left in its folder at SIGTERM. wxyz, with a separation of 60, had taken one
-// card.
+// What an earlier build left in its folder at SIGTERM. wxyz had a separation of 60, and had taken
+// its latest card in `play_minute`.
 data OldData { play_minute: Int, log_hex: List<Text> }
 
 // From the last build without rests. hits held `a1 ABBA | Waterloo`.
@@ -45,6 +45,21 @@ const titled_waterloo = OldData {
     "6131826c2dfa6e4877617465726c6f6f44616262614441424241c1ebd9c2894b447778797a183cc3a81a447778",
     "797a44616262611b8f98c901c3b544447778797a826c2dfa6e4877617465726c6f6f44616262611b8f98c9010a",
     "0a323138343231333439362031200a",
+  ],
+}
+
+// From the first build that saved plays by artist and song. It had opened `untitled_call_me`, set a
+// rest of 180 in a, and made a1 `Cher | Believe`, which was taken 119 minutes after b1.
+const titled_and_untitled = OldData {
+  play_minute: 29_989_126,
+  log_hex: [
+    "0a0a0a0a0a0a0a0a0a0a0a0a0a0a0a0a0a0a0a0a0a0a0a0a0a0a0a0a0a0a0a0a0a0a0a0a0a0a0a0a0a0a0a0a0a",
+    "0a33303531323832303532202333203239390a0a3235363438323638373520302052c1ebd9c145b94162c1ebd9",
+    "c2284741628500006c2dd85d496bfa6e024743616c6c204d65426231826c2dfa6e4663616c6c6d654461626261",
+    "4441424241c1ebd9c145b94161c1ebd9c2284741618500006c2dd85d496bfa6e024742656c6965766542613182",
+    "6c2dfa6e4762656c6965766544636865724443686572c1ebd9c2894b447778797a183cc1ebd9c3d82844777879",
+    "7a416118b4c24b574461626261a1028e37c4821b8f98c90100c2ace4826c2dfa6e4762656c6965766544636865",
+    "72a1028e37c4821b0699c901000a0a323138343231333439362031200a",
   ],
 }
 
@@ -136,5 +151,13 @@ test "a play that an earlier build saved with its title follows no other song" {
     set_up(["STATION wxyz 60", "REST hits 180", "EDIT c1 Cher | Believe"])
     expect_due("director", "hits", "OK 2, c1 0 0, a1 60 180")
     expect send("director", "TAKE hits 0") == "CARD c1 Cher | Believe"
+  })
+}
+
+test "rests and both kinds of play still open from rows that hold every station's plays" {
+  with_old_data(titled_and_untitled, () => {
+    set_up(["STATION wxyz 120", "EDIT b1 Blondie | Call Me"])
+    expect_due("director", "a", "OK 1, a1 120 180")
+    expect_due("director", "b", "OK 1, b1 1 0")
   })
 }
