@@ -1,5 +1,5 @@
 #!/usr/bin/env python3
-"""Edits cards that many stations have played, under a small memory limit."""
+"""Edits cards in a full category, and ones that many stations have played when memory is small."""
 from harness import Client, Server
 
 
@@ -14,6 +14,19 @@ def expect_work_goes_on(client, first_card):
     client.expect("STATION s0 0", "OK")
     client.expect("TAKE h 0", f"CARD {first_card}")
     client.expect("ADD h new Cher | Believe", "OK")
+
+
+def a_card_is_edited_in_a_full_category():
+    with Server("edited"):
+        director = Client()
+        director.expect("CATEGORY big", "OK")
+        cards = [f"c{i} Artist {i} | Song" for i in range(1, 10_001)]
+        for first in range(0, len(cards), 500):
+            director.send("\n".join(f"ADD big {card}" for card in cards[first : first + 500]))
+            assert all(director.receive() == "OK" for _ in range(500))
+        director.expect("EDIT c5000 Cher | Believe", "OK")
+        cards[4_999] = "c5000 Cher | Believe"
+        assert director.listing("LIST big") == cards
 
 
 def played_cards_can_be_corrected(cards, stations, memory="32M"):
@@ -59,6 +72,36 @@ def edits_are_refused_before_they_can_stop_a_take(editor_count, stations, width,
         server.stop()
 
 
+def an_edit_follows_every_station_or_is_refused_for_memory():
+    # Each of these edits gives 1,000 stations a play with the longest keys, so they don't all fit.
+    labels = ["\ufdfa" * 65 + f"{i:04}" for i in range(2_000)]
+    with Server("followed", STET_MEMORY="64M") as server:
+        director = Client()
+        director.expect("CATEGORY hits", "OK")
+        director.expect("ADD hits b1 Blondei | Call Me", "OK")
+        for i in range(1_000):
+            director.expect(f"STATION s{i} 60", "OK")
+            director.expect("TAKE hits", "CARD b1 Blondei | Call Me")
+
+        editors = [Client() for _ in range(50)]
+        replies = {}
+        for first in range(0, len(labels), len(editors)):
+            for label, editor in zip(labels[first:], editors):
+                editor.send(f"EDIT b1 {label} | {label}")
+            replies |= {label: editor.receive() for label, editor in zip(labels[first:], editors)}
+        assert set(replies.values()) == {"OK", "ERR unavailable"}
+        server.stop()
+
+    with Server("followed"):
+        client = Client()
+        confirmed = [[f"b1 {label} | {label}"] for label in labels if replies[label] == "OK"]
+        assert client.listing("LIST hits") in confirmed
+        for i in range(1_000):
+            client.expect(f"STATION s{i} 60", "OK")
+            client.expect("TAKE hits 0", "TIMEOUT")
+
+
+a_card_is_edited_in_a_full_category()
 played_cards_can_be_corrected(2_000, 40)
 played_cards_can_be_corrected(2_048, 40)
 played_cards_can_be_corrected(128, 700)
@@ -66,3 +109,4 @@ the_longest_keys_on_every_station_stop_no_take()
 edits_are_refused_before_they_can_stop_a_take(1, 1_000, 65, takes=40_000)  # Enough for a snapshot.
 edits_are_refused_before_they_can_stop_a_take(40, 1_000, 0)
 edits_are_refused_before_they_can_stop_a_take(40, 1, 20)
+an_edit_follows_every_station_or_is_refused_for_memory()

@@ -6,6 +6,11 @@ import subprocess
 PORT = int(os.environ["PORT"])
 
 
+def card_id(number):
+    """A card's name that's as long as one can be."""
+    return f"{number:064}"
+
+
 class Server:
     def __init__(self, folder, **settings):
         self.environment = os.environ | settings

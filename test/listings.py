@@ -1,5 +1,5 @@
 #!/usr/bin/env python3
-"""Lists large categories under a small memory limit."""
+"""Lists large categories, under a small memory limit and while they grow."""
 import random
 import time
 
@@ -40,6 +40,20 @@ def a_listing_that_fits_is_given(seed):
         expect_listed_at_once(client, cards)
 
 
+def a_category_is_listed_whole_while_it_grows():
+    with Server("growing"):
+        director, reader = Client(), Client()
+        director.expect("CATEGORY hits", "OK")
+        cards = [f"c{i}" for i in range(2_000)]
+        director.send("\n".join(f"ADD hits {card} ABBA | SOS" for card in cards))
+        for confirmed in range(1, len(cards) + 1):
+            assert director.receive() == "OK"
+            if confirmed % 20 == 0:
+                listed = reader.rotation("hits")
+                assert len(listed) >= confirmed and listed == cards[: len(listed)]
+
+
 a_full_category_of_ordinary_cards_is_listed()
 for seed in range(8):
     a_listing_that_fits_is_given(seed)
+a_category_is_listed_whole_while_it_grows()

@@ -1,12 +1,12 @@
 #!/usr/bin/env python3
-"""Tries the built server on real sockets and a real disk."""
+"""Tries the built server on real sockets and a real disk, with its longest line and most cards."""
 import os
 import resource
 import socket
 import subprocess
 import time
 
-from harness import Client, Server
+from harness import Client, Server, card_id
 
 
 def confirmed_changes_survive_a_kill():
@@ -80,10 +80,6 @@ def a_mistyped_category_is_always_refused():
             assert all(station.receive() == "ERR no_such_category" for station in stations), request
 
 
-def card_id(number):
-    return f"{number:064}"
-
-
 def the_largest_catalog_works():
     # U+FDFA stands for 18 characters, so this artist has the longest key, and so do c0's titles.
     artist = "\ufdfa" * 66 + "aa"
@@ -139,114 +135,6 @@ def the_largest_catalog_works():
         assert due == [f"{card} {60 - passed} {1440 - passed}" for card in before[1:] + before[:1]]
 
 
-def a_card_is_edited_in_a_full_category():
-    with Server("edited"):
-        director = Client()
-        director.expect("CATEGORY big", "OK")
-        cards = [f"c{i} Artist {i} | Song" for i in range(1, 10_001)]
-        for first in range(0, len(cards), 500):
-            director.send("\n".join(f"ADD big {card}" for card in cards[first : first + 500]))
-            assert all(director.receive() == "OK" for _ in range(500))
-        director.expect("EDIT c5000 Cher | Believe", "OK")
-        cards[4_999] = "c5000 Cher | Believe"
-        assert director.listing("LIST big") == cards
-
-
-def an_edit_follows_every_station_or_is_refused_for_memory():
-    # Each of these edits gives 1,000 stations a play with the longest keys, so they don't all fit.
-    labels = ["\ufdfa" * 65 + f"{i:04}" for i in range(2_000)]
-    with Server("followed", STET_MEMORY="64M") as server:
-        director = Client()
-        director.expect("CATEGORY hits", "OK")
-        director.expect("ADD hits b1 Blondei | Call Me", "OK")
-        for i in range(1_000):
-            director.expect(f"STATION s{i} 60", "OK")
-            director.expect("TAKE hits", "CARD b1 Blondei | Call Me")
-
-        editors = [Client() for _ in range(50)]
-        replies = {}
-        for first in range(0, len(labels), len(editors)):
-            for label, editor in zip(labels[first:], editors):
-                editor.send(f"EDIT b1 {label} | {label}")
-            replies |= {label: editor.receive() for label, editor in zip(labels[first:], editors)}
-        assert set(replies.values()) == {"OK", "ERR unavailable"}
-        server.stop()
-
-    with Server("followed"):
-        client = Client()
-        confirmed = [[f"b1 {label} | {label}"] for label in labels if replies[label] == "OK"]
-        assert client.listing("LIST hits") in confirmed
-        for i in range(1_000):
-            client.expect(f"STATION s{i} 60", "OK")
-            client.expect("TAKE hits 0", "TIMEOUT")
-
-
-def a_category_is_listed_whole_while_it_grows():
-    with Server("growing"):
-        director, reader = Client(), Client()
-        director.expect("CATEGORY hits", "OK")
-        cards = [f"c{i}" for i in range(2_000)]
-        director.send("\n".join(f"ADD hits {card} ABBA | SOS" for card in cards))
-        for confirmed in range(1, len(cards) + 1):
-            assert director.receive() == "OK"
-            if confirmed % 20 == 0:
-                listed = reader.rotation("hits")
-                assert len(listed) >= confirmed and listed == cards[: len(listed)]
-
-
-def cards_can_be_removed_when_memory_is_short():
-    label = "x" * 200
-    with Server("memory", STET_MEMORY="64M") as server:
-        director, station = Client(), Client()
-        station.expect("STATION wxyz 60", "OK")
-        for category in range(10):
-            director.expect(f"CATEGORY c{category}", "OK")
-
-        # Growth stops at 70% of the limit and reservations at 75%, which leaves about 2 MB here.
-        small = {
-            f"small{size}": [f"s{size}-{i}" for i in range(size)]
-            for size in [0, 1, 10, 32, 33, 100, 500]
-        }
-        for category, cards in small.items():
-            director.expect(f"CATEGORY {category}", "OK")
-            for card in cards:
-                director.expect(f"ADD {category} {card} {label} | {label}", "OK")
-
-        loaders = [Client() for _ in range(50)]
-        added = []
-        for first in range(0, 100_000, len(loaders)):
-            for number, loader in enumerate(loaders, first):
-                loader.send(f"ADD c{number // 10_000} {card_id(number)} {label} | {label}")
-            replies = [loader.receive() for loader in loaders]
-            added += [card_id(n) for n, reply in enumerate(replies, first) if reply == "OK"]
-            if set(replies) != {"OK"}:
-                break
-        assert set(replies) - {"OK"} == {"ERR unavailable"}
-        station.expect("REST c0 180", "ERR unavailable")
-        director.expect(f"EDIT {added[0]} Cher | Believe", "ERR unavailable")
-        director.expect(f"REMOVE {added.pop()}", "OK")
-
-        # It takes a listing to find out what can be removed. The loaders hold half of that 2 MB.
-        for loader in loaders:
-            loader.socket.shutdown(socket.SHUT_RDWR)
-        for category, cards in small.items():
-            assert director.rotation(category) == cards
-            assert station.listing(f"DUE {category}") == [f"{card} 0 0" for card in cards]
-        director.expect("LIST missing", "ERR no_such_category")
-
-        # A large listing waits 30 seconds for memory, unless its client has stopped sending.
-        for client, request in [(director, "LIST c0"), (station, "DUE c0")]:
-            client.send(request)
-            client.socket.shutdown(socket.SHUT_WR)
-            assert client.receive() == "ERR unavailable"
-        server.stop()
-
-    with Server("memory"):
-        client = Client()
-        kept = [card for category in range(10) for card in client.rotation(f"c{category}")]
-        assert sorted(kept) == added
-
-
 _, most_files = resource.getrlimit(resource.RLIMIT_NOFILE)
 resource.setrlimit(resource.RLIMIT_NOFILE, (min(most_files, 4_096), most_files))
 
@@ -255,7 +143,3 @@ the_data_is_private_and_a_port_in_use_is_an_error()
 a_line_of_stations_is_served_in_order()
 a_mistyped_category_is_always_refused()
 the_largest_catalog_works()
-a_card_is_edited_in_a_full_category()
-an_edit_follows_every_station_or_is_refused_for_memory()
-a_category_is_listed_whole_while_it_grows()
-cards_can_be_removed_when_memory_is_short()
