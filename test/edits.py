@@ -7,7 +7,7 @@ def play_everywhere(client, cards, stations):
     client.stock("h", cards)
     for i in range(stations):
         client.expect(f"STATION s{i} 0", "OK")
-        client.expect_all(["TAKE h 0"] * cards, "CARD ")
+        client.expect_all(["TAKE h 0"] * cards, "CARD .+")
 
 
 def expect_work_goes_on(client, first_card):
@@ -21,16 +21,14 @@ def a_card_is_edited_in_a_full_category():
         director = Client()
         director.expect("CATEGORY big", "OK")
         cards = [f"c{i} Artist {i} | Song" for i in range(1, 10_001)]
-        for first in range(0, len(cards), 500):
-            director.send("\n".join(f"ADD big {card}" for card in cards[first : first + 500]))
-            assert all(director.receive() == "OK" for _ in range(500))
+        director.expect_all([f"ADD big {card}" for card in cards])
         director.expect("EDIT c5000 Cher | Believe", "OK")
         cards[4_999] = "c5000 Cher | Believe"
         assert director.listing("LIST big") == cards
 
 
-def played_cards_can_be_corrected(cards, stations, memory="32M"):
-    with Server(f"played-{cards}-{stations}", STET_MEMORY=memory):
+def played_cards_can_be_corrected(cards, stations):
+    with Server(f"played-{cards}-{stations}", STET_MEMORY="32M"):
         client = Client()
         play_everywhere(client, cards, stations)
         for n in range(100):
@@ -42,20 +40,21 @@ def the_longest_keys_on_every_station_stop_no_take():
     label = "00" + "\ufdfa" * 66
     with Server("longest", STET_MEMORY="32M"):
         client = Client()
-        play_everywhere(client, 64, 1_000)
+        play_everywhere(client, cards=64, stations=1_000)
         reply = client.ask(f"EDIT c0 {label} | {label}")
         cards = {"OK": f"c0 {label} | {label}", "ERR unavailable": "c0 Artist 0 | Song 0"}
         expect_work_goes_on(client, cards[reply])
 
 
-def edits_are_refused_before_they_can_stop_a_take(editor_count, stations, width, takes=1):
+def edits_are_refused_before_they_can_stop_a_take(editor_count, stations, label_width, takes=1):
+    """Each label has `label_width` of U+FDFA, the character with the longest key."""
     with Server(f"filled-{editor_count}-{stations}", STET_MEMORY="32M") as server:
         client = Client()
-        play_everywhere(client, 1, stations)
+        play_everywhere(client, cards=1, stations=stations)
         editors = [Client() for _ in range(editor_count)]
         confirmed = ["c0 Artist 0 | Song 0"]
         for first in range(0, 100_000, editor_count):
-            labels = [f"{first + i}" + "\ufdfa" * width for i in range(editor_count)]
+            labels = [f"{first + i}" + "\ufdfa" * label_width for i in range(editor_count)]
             cards = [f"c0 {label} | {label}" for label in labels]
             for editor, card in zip(editors, cards):
                 editor.send(f"EDIT {card}")
@@ -68,7 +67,7 @@ def edits_are_refused_before_they_can_stop_a_take(editor_count, stations, width,
         [card] = client.listing("LIST h")
         assert card in confirmed
         expect_work_goes_on(client, card)
-        client.expect_all(["TAKE h 0"] * takes, "CARD ")
+        client.expect_all(["TAKE h 0"] * takes, "CARD .+")
         server.stop()
 
 
@@ -102,11 +101,22 @@ def an_edit_follows_every_station_or_is_refused_for_memory():
 
 
 a_card_is_edited_in_a_full_category()
-played_cards_can_be_corrected(2_000, 40)
-played_cards_can_be_corrected(2_048, 40)
-played_cards_can_be_corrected(128, 700)
+
+# When each station had its own map of plays, one edit could double them all and stop every take.
+# That was the 49th edit in the first of these, and the very first edit in the other two.
+played_cards_can_be_corrected(cards=2_000, stations=40)
+played_cards_can_be_corrected(cards=2_048, stations=40)
+played_cards_can_be_corrected(cards=128, stations=700)
+
 the_longest_keys_on_every_station_stop_no_take()
-edits_are_refused_before_they_can_stop_a_take(1, 1_000, 65, takes=40_000)  # Enough for a snapshot.
-edits_are_refused_before_they_can_stop_a_take(40, 1_000, 0)
-edits_are_refused_before_they_can_stop_a_take(40, 1, 20)
+
+# Each edit is as large as can be, and there are then enough takes to set off a snapshot.
+edits_are_refused_before_they_can_stop_a_take(
+    editor_count=1, stations=1_000, label_width=65, takes=40_000
+)
+# Many edits are under way at once, and it's their plays that fill memory.
+edits_are_refused_before_they_can_stop_a_take(editor_count=40, stations=1_000, label_width=0)
+# Many edits are under way at once, and it's their keys that fill memory.
+edits_are_refused_before_they_can_stop_a_take(editor_count=40, stations=1, label_width=20)
+
 an_edit_follows_every_station_or_is_refused_for_memory()

@@ -1,5 +1,6 @@
 """The built server and a client of it, for the scripts. The runner sets PROGRAM and PORT."""
 import os
+import re
 import socket
 import subprocess
 
@@ -52,14 +53,14 @@ class Client:
         reply = self.ask(request)
         assert reply == expected, f"{request} got {reply}"
 
-    def expect_all(self, requests, start="OK"):
-        """Sends the requests without waiting for each reply, and expects all to start that way."""
+    def expect_all(self, requests, pattern="OK"):
+        """Sends the requests without waiting for each reply, and expects each to match in full."""
         for first in range(0, len(requests), 500):
             batch = requests[first : first + 500]
             self.send("\n".join(batch))
             for request in batch:
                 reply = self.receive()
-                assert reply.startswith(start), f"{request} got {reply}"
+                assert re.fullmatch(pattern, reply), f"{request} got {reply}"
 
     def stock(self, category, count):
         self.expect(f"CATEGORY {category}", "OK")

@@ -78,8 +78,8 @@ def cards_that_have_left_leave_their_room(seed):
         assert room >= 0.85 * room_when_new, f"{room} cards fit, and {room_when_new} did when new"
 
 
-cards_can_move_every_week(move, 0)
-cards_can_move_every_week(move, 1)
-cards_can_move_every_week(remove_and_add, 0)
-cards_that_have_left_leave_their_room(1)
-cards_that_have_left_leave_their_room(2)
+cards_can_move_every_week(move, left_each_week=0)
+cards_can_move_every_week(move, left_each_week=1)
+cards_can_move_every_week(remove_and_add, left_each_week=0)
+cards_that_have_left_leave_their_room(seed=1)
+cards_that_have_left_leave_their_room(seed=2)
