@@ -3,7 +3,7 @@
 ## Rules that must always hold
 1. My station is never given an artist that it played less than its separation time ago, whatever its rests, and under any spelling that README.md's rule counts as that artist. Exactly that many minutes is enough.
 2. My station is never given a song that it played less than its rest for that category ago, under any card name or from any category. Exactly that many minutes is enough.
-3. Rules 1 and 2 hold through an edit, a restart and a change of builds. A card that my station played counts as played under its new artist and title too, and spellings that are one artist or one song stay one in later builds. A play that was saved with no title counts only for its artist, and README.md gives the two other limits on upgrades.
+3. Rules 1 and 2 hold through an edit, a restart and a change of builds. A card that my station played counts as played under its new artist and title too, and spellings that are one artist or one song stay one in later builds. A play that was saved with no title counts only for its artist, and README.md gives the two ways in which an upgrade can break this rule.
 4. Nobody who arrives after me on a category gets a card from it while I'm still waiting, even while no artist or song clears for me. Once I've given up or left, I hold nobody up.
 5. I get the first card in the rotation that can air, and `DUE` shows `0 0` for exactly the cards that can. The card then goes to the back, and the category's other cards stay as they were.
 6. Every card is in exactly one category, once. An edit never moves a card, or changes another card's artist or title.
@@ -26,7 +26,6 @@
 - A station's separation covers all categories and all of its connections, and a new one applies to its earlier plays too.
 - A minute is a minute of the server's clock, so a play at 9:00:59 with a separation of 1 clears at 9:01:00. Timeouts ignore changes to the clock.
 - If the clock is set back, plays that now seem to be in the future keep their artists and songs blocked, even with a separation and a rest of 0. `DUE` counts those minutes too, so one of its numbers can be a little over the largest rest or separation.
-- Once a play that was saved with no title has followed an edit, it follows the new artist's cards through their edits too.
 
 ### Spellings
 - Letters, digits and marks are Unicode's, with any numeral as a digit. So the apostrophe-like letters ʼ (U+02BC) and ʻ (U+02BB) count. A private-use or unassigned character is treated as a symbol.
