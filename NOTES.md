@@ -14,7 +14,7 @@
 
 ### Takes and the line
 - A station arrives when the server gets to its `TAKE`, which is after that connection's earlier requests have been answered.
-- The station at the front is served within a second of a shorter separation too. On an empty category it waits for a card.
+- A `TAKE` from an empty category waits for a card.
 - The station at the front waits for any save that's under way, even someone else's. So a slow disk may make its `TIMEOUT` late, and a failing one may turn that into `ERR unconfirmed`, though it took nothing.
 - `TAKE` with 0 seconds never waits, so it gets `TIMEOUT` if anyone is ahead, even a station whose take is just being saved. A take that's already being saved when its time runs out still gets its card.
 - A `TAKE` from a category that doesn't exist gets `ERR no_such_category`, whoever is ahead. One that runs out of time while its category is being created may get `TIMEOUT`, even if that `CATEGORY` then fails.
