@@ -33,7 +33,7 @@
 - The Greek iota subscript (U+0345) counts as the letter ι, and not as an accent. The capital of "ᾳ" is "ΑΙ", so rule 3 keeps those one artist.
 
 ### Memory
-- The earlier limit on `EDIT` applies to every edit, even of a card that was never played.
+- The lower memory limit for `EDIT` applies to every edit, even of a card that was never played.
 - `STATION` and `REST` are changes, and are refused with the others when memory is short. So only a connection that already has a station can use `DUE` then.
 - `LIST` and `DUE` need about 250 bytes for an ordinary card, and up to 1.7 KB for the longest. They work if that fits in three quarters of the memory limit along with the data and the open connections, even when changes are refused. Otherwise they wait up to 30 seconds, and then get `ERR unavailable`. `DUE` is for the minute in which the server reads the rotation, which is after that wait.
 - Stations and categories can't be removed.
